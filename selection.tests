@@ -1,0 +1,46 @@
+// Every size is a different power of two, so a total shows just what was counted.
+fn five_items() -> Selection { Selection([1, 2, 4, 8, 16], [0, 32, 64, 128, 256, 512]) }
+
+test "one marker replaces a list that has nothing kept" {
+  expect five_items().total == 512
+  expect five_items().pieces() == [:omitted(Span { start: 0, end: 5 })]
+}
+
+test "keeping an item splits its gap, and undoing that joins it again" {
+  var selection = five_items()
+  selection.keep(1)
+  expect selection.total == 32 + 2 + 128
+  selection.keep(2)
+  expect selection.total == 32 + 2 + 4 + 64
+  expect selection.pieces() == [
+    :omitted(Span { start: 0, end: 1 }),
+    :kept(Span { start: 1, end: 3 }),
+    :omitted(Span { start: 3, end: 5 }),
+  ]
+
+  selection.undo_to(1)
+  expect selection.total == 32 + 2 + 128 and selection.item_total == 2
+}
+
+type Position = Int where 0 <= it < 5
+type Step = keep(Position) | undo_to(Position)
+
+test "the running totals match a recount of the pieces" (steps: List<Step>) {
+  var selection = five_items()
+  for step in steps {
+    match step {
+      :keep(at) => if not selection.has(at) { selection.keep(at) }
+      :undo_to(count) => selection.undo_to(count)
+    }
+
+    var items = 0, markers = 0
+    for piece in selection.pieces() {
+      match piece {
+        :kept(span) => items += selection.sizes[span.start..span.end].sum()
+        :omitted(span) => markers += selection.marker_sizes[span.count()]
+      }
+    }
+
+    expect selection.item_total == items and selection.total == items + markers
+  }
+}
