@@ -2,6 +2,15 @@
 
 pub module
 
+import ./plan { Plan }
+
+// Describes one entry of the caller's list.
+pub data Item {
+  // In the same unit as the budget, such as bytes, rows or tokens. Include any separator.
+  size: Size,
+  is_required: Bool = false,
+}
+
 // The items at positions `start..end` of the original list.
 pub data Span { start: Size, end: Size } where start < end
 
@@ -9,3 +18,40 @@ pub fn Span.count(self) -> Size { @end - @start }
 
 // A stretch of items to show, or a gap to show one marker for.
 pub type Piece = kept(Span) | omitted(Span)
+
+// The budget is too small for the required items and the markers around them. A budget of `needed`,
+// which is `missing` more, is enough. These are i128s because sizes can add up to more than an Int
+// holds.
+pub data Shortfall { needed: i128, missing: i128 }
+
+Shortfall is Shown {
+  fn text(self) -> Text {
+    "the budget is {@missing} short of the {@needed} that the required items and markers need"
+  }
+}
+
+// Chooses the items to keep, and returns the kept stretches and the gaps in the list's order.
+//
+// `marker_size` gives the size of the marker that replaces a number of items. It may be asked about
+// any number from 1 to the list's length, once each.
+pub fn trim(items: [Item], budget: Int, marker_size: fn(Size) -> Size) -> List<Piece>
+    fails Shortfall {
+  var whole: i128 = 0
+  for item in items { whole += item.size }
+  if whole <= budget {
+    return if items.is_empty() { [] } else { [:kept(Span { start: 0, end: items.size })] }
+  }
+
+  var marker_sizes: List<Size> = [0]
+  for count in 1..=items.size { marker_sizes.push(marker_size(count)) }
+
+  var plan = Plan(items, marker_sizes)
+  plan.keep_required()
+  if plan.selection.total > budget {
+    // The whole list has no markers, so it can be the smaller of the two.
+    needed = min(plan.selection.total, whole)
+    fail Shortfall { needed, missing: needed - budget }
+  }
+
+  plan.selection.pieces()
+}

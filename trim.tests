@@ -1,0 +1,56 @@
+// Draws the result with a # for each kept item and a dot for each omitted one.
+fn picture(items: [Item], budget: Int, marker: Size) -> Text {
+  trim(items, budget, _ => marker)
+    .map(piece => match piece {
+      :kept(span) => "#".repeat(span.count())
+      :omitted(span) => ".".repeat(span.count())
+    })
+    .join("")
+}
+
+// Returns items of size 10. An R is a required one.
+fn items_of(pattern: Str) -> List<Item> {
+  pattern.bytes.map(letter => Item { size: 10, is_required: letter == 'R' })
+}
+
+test "a list that fits comes back whole" {
+  expect trim(items_of(".R."), 30, _ => 99) == [:kept(Span { start: 0, end: 3 })]
+  expect trim([], 0, _ => 99) == []
+}
+
+test "required items stay, with a marker in each gap" {
+  expect trim(items_of("..RR..."), 26, _ => 3) == [
+    :omitted(Span { start: 0, end: 2 }),
+    :kept(Span { start: 2, end: 4 }),
+    :omitted(Span { start: 4, end: 7 }),
+  ]
+}
+
+test "the shortfall counts the markers" {
+  expect picture(items_of("..R..R"), 25, 3) fails Shortfall { needed: 26, missing: 1 }
+  expect picture(items_of("..R..R"), 26, 3) == "..#..#"
+}
+
+test "a marker's size can depend on its count" {
+  items = items_of(".........R..........")
+  expect trim(items, 12, count => "{count}".size) fails Shortfall { needed: 13, missing: 1 }
+}
+
+test "a budget that can't hold even one marker is a shortfall" {
+  expect picture(items_of("..."), 2, 3) fails Shortfall { needed: 3, missing: 1 }
+  expect picture([], -5, 3) fails Shortfall { needed: 0, missing: 5 }
+}
+
+test "the shortfall never asks for more than the whole list takes" {
+  expect picture(items_of(".R."), 29, 99) fails Shortfall { needed: 30, missing: 1 }
+}
+
+test "sizes may add up to more than an Int holds" {
+  items = List.filled(256, Item { size: 1 << 56, is_required: true })
+  expect picture(items, 6, 3) fails Shortfall { missing: 18_446_744_073_709_551_610, .. }
+}
+
+test "a shortfall reads as a sentence" {
+  expect "{Shortfall { needed: 26, missing: 1 }}"
+    == "the budget is 1 short of the 26 that the required items and markers need"
+}
