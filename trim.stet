@@ -9,6 +9,9 @@ pub data Item {
   // In the same unit as the budget, such as bytes, rows or tokens. Include any separator.
   size: Size,
   is_required: Bool = false,
+  // The positions of the items that this one makes no sense without. They don't need it in return,
+  // unless they name it too.
+  companions: List<Int> = [],
 }
 
 // The items at positions `start..end` of the original list.
@@ -19,9 +22,9 @@ pub fn Span.count(self) -> Size { @end - @start }
 // A stretch of items to show, or a gap to show one marker for.
 pub type Piece = kept(Span) | omitted(Span)
 
-// The budget is too small for the required items and the markers around them. A budget of `needed`,
-// which is `missing` more, is enough. These are i128s because sizes can add up to more than an Int
-// holds.
+// The budget is too small for the required items, their companions and the markers around them. A
+// budget of `needed`, which is `missing` more, is enough. These are i128s because sizes can add up
+// to more than an Int holds.
 pub data Shortfall { needed: i128, missing: i128 }
 
 Shortfall is Shown {
@@ -30,12 +33,23 @@ Shortfall is Shown {
   }
 }
 
+// The item at position `item` names a companion that's outside the list.
+pub data NoSuchCompanion { item: Size, companion: Int }
+
+NoSuchCompanion is Shown {
+  fn text(self) -> Text {
+    "item {@item} names companion {@companion}, which isn't in the list"
+  }
+}
+
 // Chooses the items to keep, and returns the kept stretches and the gaps in the list's order.
 //
 // `marker_size` gives the size of the marker that replaces a number of items. It may be asked about
 // any number from 1 to the list's length, once each.
 pub fn trim(items: [Item], budget: Int, marker_size: fn(Size) -> Size) -> List<Piece>
-    fails Shortfall {
+    fails Shortfall | NoSuchCompanion {
+  check_companions(items)
+
   var whole: i128 = 0
   for item in items { whole += item.size }
   if whole <= budget {
@@ -54,4 +68,12 @@ pub fn trim(items: [Item], budget: Int, marker_size: fn(Size) -> Size) -> List<P
   }
 
   plan.selection.pieces()
+}
+
+fn check_companions(items: [Item]) fails NoSuchCompanion {
+  for at, item in items {
+    for companion in item.companions {
+      if not (0 <= companion < items.size) { fail NoSuchCompanion { item: at, companion } }
+    }
+  }
 }

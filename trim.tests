@@ -54,3 +54,29 @@ test "a shortfall reads as a sentence" {
   expect "{Shortfall { needed: 26, missing: 1 }}"
     == "the budget is 1 short of the 26 that the required items and markers need"
 }
+
+test "companions are kept, and so are theirs" {
+  var items = items_of("......R..")
+  items[6].companions = [3]
+  items[3].companions = [0]
+  items[8].companions = [6]
+  expect picture(items, 39, 3) == "#..#..#.."
+  expect picture(items, 38, 3) fails Shortfall { needed: 39, missing: 1 }
+}
+
+test "companions that are repeated or circular are counted once" {
+  var items = items_of("R...R...")
+  items[0].companions = [0, 2, 2]
+  items[2].companions = [0, 4]
+  items[4].companions = [2]
+  expect picture(items, 39, 3) == "#.#.#..."
+}
+
+test "a companion outside the list is refused, whatever the budget" {
+  var items = items_of("...")
+  outside = each(-1, 3, Int.max_value(), Int.min_value())
+  items[1].companions = [0, outside]
+  expect picture(items, each(0, 30), 3) fails NoSuchCompanion { item: 1, .. }
+  expect "{NoSuchCompanion { item: 1, companion: 3 }}"
+    == "item 1 names companion 3, which isn't in the list"
+}
