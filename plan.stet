@@ -16,12 +16,35 @@ pub fn Plan.keep_required(edit self) {
   _ = @keep_group(positions_where(@items, item => item.is_required), room: none)
 }
 
+// Adds each item that has a priority and still fits, starting with the highest.
+pub fn Plan.add_by_priority(edit self, budget: Int) {
+  for at in by_importance(@items) { _ = @try_to_keep(at, budget) }
+}
+
+// Keeps an item and its companions if the total then fits, and says whether the item is kept.
+fn Plan.try_to_keep(edit self, at: Size, budget: Int) -> Bool {
+  if @selection.has(at) { return true }
+
+  kept_count = @selection.history.size
+  if not @keep_group([at], room: budget - @selection.item_total) { return false }
+  if @selection.total <= budget { return true }
+  @selection.undo_to(kept_count)
+  false
+}
+
 // Keeps the wanted items and their companions. If those that are new wouldn't fit in `room` even
 // without markers, it keeps none of them and returns false.
 fn Plan.keep_group(edit self, wanted: [Size], room: i128?) -> Bool {
   group = @finder.group(@items, @selection, wanted, room) else return false
   for at in group { @selection.keep(at) }
   true
+}
+
+// Returns the positions of the items that are wanted for their own sake: the required ones, and
+// then those with a priority. Each of the two runs from the highest priority to the lowest.
+fn by_importance(items: [Item]) -> List<Size> {
+  positions_where(items, item => item.is_required or item.priority > 0)
+    .sorted_by(at => (not items[at].is_required, -items[at].priority))
 }
 
 fn positions_where(items: [Item], matches: fn(Item) -> Bool) -> List<Size> {

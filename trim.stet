@@ -8,6 +8,9 @@ import ./plan { Plan }
 pub data Item {
   // In the same unit as the budget, such as bytes, rows or tokens. Include any separator.
   size: Size,
+  // Higher priorities are added first, and equal ones in the list's order. An item with priority 0
+  // isn't kept for its own sake.
+  priority: Size = 0,
   is_required: Bool = false,
   // The positions of the items that this one makes no sense without. They don't need it in return,
   // unless they name it too.
@@ -67,6 +70,7 @@ pub fn trim(items: [Item], budget: Int, marker_size: fn(Size) -> Size) -> List<P
     fail Shortfall { needed, missing: needed - budget }
   }
 
+  plan.add_by_priority(budget)
   plan.selection.pieces()
 }
 

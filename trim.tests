@@ -8,9 +8,13 @@ fn picture(items: [Item], budget: Int, marker: Size) -> Text {
     .join("")
 }
 
-// Returns items of size 10. An R is a required one.
+// Returns items of size 10. An R is a required one, and a digit is a priority.
 fn items_of(pattern: Str) -> List<Item> {
-  pattern.bytes.map(letter => Item { size: 10, is_required: letter == 'R' })
+  pattern.bytes.map(letter => Item {
+    size: 10,
+    priority: Int(letter.to_digit(10) else 0),
+    is_required: letter == 'R',
+  })
 }
 
 test "a list that fits comes back whole" {
@@ -79,4 +83,31 @@ test "a companion outside the list is refused, whatever the budget" {
   expect picture(items, each(0, 30), 3) fails NoSuchCompanion { item: 1, .. }
   expect "{NoSuchCompanion { item: 1, companion: 3 }}"
     == "item 1 names companion 3, which isn't in the list"
+}
+
+test "higher priorities go first, and equal ones in the list's order" {
+  items = items_of(".1..5..9..5.")
+  expect picture(items, 16, 3) == ".......#...."
+  expect picture(items, 29, 3) == "....#..#...."
+  expect picture(items, 42, 3) == "....#..#..#."
+  expect picture(items, 55, 3) == ".#..#..#..#."
+}
+
+test "a required item comes before any priority" {
+  expect picture(items_of(".9..R."), 16, 3) == "....#."
+}
+
+test "an item that doesn't fit is passed over for one that does" {
+  var items = items_of(".9..1.")
+  items[1].size = 11
+  expect picture(items, 16, 3) == "....#."
+}
+
+test "an item is left out if its marker or its companion doesn't fit" {
+  expect picture(items_of("..9.."), 15, 3) == "....."
+
+  var items = items_of(".9...1.")
+  items[1].companions = [3]
+  expect picture(items, 16, 3) == ".....#."
+  expect picture(items, 29, 3) == ".#.#..."
 }
