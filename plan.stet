@@ -2,7 +2,7 @@
 
 import ./companions { Finder }
 import ./selection { Selection }
-import ./trim { Item }
+import ./trim { Item, Span }
 
 pub type Plan { items: [Item], finder: Finder, pub readonly selection: Selection }
 
@@ -14,6 +14,7 @@ pub fn Plan.new(items: [Item], take marker_sizes: List<Size>) -> Plan {
 // Keeps the required items and their companions, whatever they cost.
 pub fn Plan.keep_required(edit self) {
   _ = @keep_group(positions_where(@items, item => item.is_required), room: none)
+  @fill_short_gaps(since: 0)
 }
 
 // Adds each item that has a priority and still fits, starting with the highest.
@@ -27,9 +28,35 @@ fn Plan.try_to_keep(edit self, at: Size, budget: Int) -> Bool {
 
   kept_count = @selection.history.size
   if not @keep_group([at], room: budget - @selection.item_total) { return false }
+
+  // This comes before the test, since an item may only fit once a marker beside it is gone.
+  @fill_short_gaps(since: kept_count)
   if @selection.total <= budget { return true }
   @selection.undo_to(kept_count)
   false
+}
+
+// Tries to fill the gaps on both sides of each item that was kept after the first `since`.
+fn Plan.fill_short_gaps(edit self, since: Size) {
+  var next = since
+  while next < @selection.history.size {
+    at = @selection.history[next]
+    if @selection.gap_up_to(at) is some(gap) { @fill_if_no_larger(gap) }
+    if @selection.gap_after(at) is some(gap) { @fill_if_no_larger(gap) }
+    next += 1
+  }
+}
+
+// Keeps a gap's items and their companions in place of its marker, unless the total would grow.
+fn Plan.fill_if_no_larger(edit self, gap: Span) {
+  if @selection.marker_saves_room(gap) { return }
+
+  kept_count = @selection.history.size
+  total = @selection.total
+  positions = List<Size>.filled_by(gap.count(), offset => gap.start + offset)
+  if @keep_group(positions, room: total - @selection.item_total) and @selection.total > total {
+    @selection.undo_to(kept_count)
+  }
 }
 
 // Keeps the wanted items and their companions. If those that are new wouldn't fit in `room` even

@@ -6,6 +6,8 @@ import ./trim { Piece, Span }
 // Totals are i128s, because a list's sizes can add up to more than an Int holds.
 pub type Selection {
   sizes: List<Size>,
+  // The total size of the items before each position.
+  offsets: List<i128>,
   // Indexed by the number of omitted items. A gap of none has no marker, so the first is 0.
   marker_sizes: List<Size>,
   // The kept positions, and the position just past the list, so that every gap ends at one.
@@ -22,15 +24,41 @@ pub type Selection {
 pub fn Selection.new(take sizes: List<Size>, take marker_sizes: List<Size>) -> Selection {
   require marker_sizes.size == sizes.size + 1 and marker_sizes[0] == 0
 
+  var offsets: List<i128> = [0]
+  for at, size in sizes { offsets.push(offsets[at] + size) }
+
   count = sizes.size
   var gap_ends = BitSet.new(), gap_before = List<Size>.filled(count + 1, 0)
   gap_ends.add(count)
   gap_before[count] = count
   total = marker_sizes[count]
-  Selection { sizes, marker_sizes, gap_ends, gap_before, history: [], item_total: 0, total }
+  Selection {
+    sizes,
+    offsets,
+    marker_sizes,
+    gap_ends,
+    gap_before,
+    history: [],
+    item_total: 0,
+    total,
+  }
 }
 
 pub fn Selection.has(self, at: Int) -> Bool { at < @sizes.size and @gap_ends.has(at) }
+
+// Returns the gap just before a kept item, if there is one.
+pub fn Selection.gap_up_to(self, at: Size) -> Span? {
+  count = @gap_before[at]
+  if count == 0 { none } else { Span { start: at - count, end: at } }
+}
+
+// Returns the gap just after a kept item, if there is one.
+pub fn Selection.gap_after(self, at: Size) -> Span? { @gap_up_to(@next_gap_end(at)) }
+
+// Whether a gap's marker is smaller than the items that it replaces.
+pub fn Selection.marker_saves_room(self, gap: Span) -> Bool {
+  @marker_sizes[gap.count()] < @offsets[gap.end] - @offsets[gap.start]
+}
 
 // Keeps an omitted item, which splits its gap in two.
 pub fn Selection.keep(edit self, at: Size) {

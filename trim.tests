@@ -111,3 +111,24 @@ test "an item is left out if its marker or its companion doesn't fit" {
   expect picture(items, 16, 3) == ".....#."
   expect picture(items, 29, 3) == ".#.#..."
 }
+
+test "a gap that's no larger than its marker is kept instead" {
+  expect picture(items_of(".R.R....."), 50, 10) == "####....."
+  expect picture(items_of(".R.R....."), 54, 15) fails Shortfall { needed: 55, missing: 1 }
+}
+
+test "an item can fit because the gap beside it is filled" {
+  expect picture(items_of("R.9......"), 45, 15) == "###......"
+}
+
+test "a short gap stays if its companions would make the total larger" {
+  var items = items_of("R.R.......")
+  items[1].companions = [6]
+  expect picture(items, 50, 15) == "#.#......."
+}
+
+test "a short gap is filled along with its companions" {
+  var items = items_of("R.R.R.....")
+  items[1].companions = [3]
+  expect picture(items, 65, 15) == "#####....."
+}
