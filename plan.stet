@@ -1,10 +1,14 @@
 // Decides which items to keep.
 
+import bitset { BitSet }
 import ./companions { Finder }
 import ./selection { Selection }
 import ./trim { Item, Span }
 
 pub type Plan { items: [Item], finder: Finder, pub readonly selection: Selection }
+
+// One side of an item's context. It grows by taking the item at `next`, and then moves by `step`.
+type Edge { next: Int, step: Int } where step == 1 or step == -1
 
 pub fn Plan.new(items: [Item], take marker_sizes: List<Size>) -> Plan {
   selection = Selection(items.map(item => item.size), marker_sizes)
@@ -17,9 +21,43 @@ pub fn Plan.keep_required(edit self) {
   @fill_short_gaps(since: 0)
 }
 
-// Adds each item that has a priority and still fits, starting with the highest.
-pub fn Plan.add_by_priority(edit self, budget: Int) {
-  for at in by_importance(@items) { _ = @try_to_keep(at, budget) }
+// Adds each item that has a priority and still fits, starting with the highest. Returns the items
+// that are kept for their own sake, starting with the most important.
+pub fn Plan.add_by_priority(edit self, budget: Int) -> List<Size> {
+  var chosen = List<Size>()
+  for at in by_importance(@items) {
+    if @try_to_keep(at, budget) { chosen.push(at) }
+  }
+
+  chosen
+}
+
+// Widens the context around the chosen items in rounds, by one item on each side per round. A side
+// stops at the first item that doesn't fit, so that context has no holes.
+pub fn Plan.widen_context(edit self, chosen: [Size], budget: Int) {
+  // A side also stops at another chosen item, whose own context goes on from there.
+  is_chosen = BitSet.of(chosen)
+  var edges = first_edges(chosen, @items.size)
+  while not edges.is_empty() {
+    var growing = List<Edge>()
+    for edge in edges {
+      at = edge.next
+      if 0 <= at < @items.size and not is_chosen.has(at) and @try_to_keep(at, budget) {
+        growing.push(Edge { ..edge, next: at + edge.step })
+      }
+    }
+
+    edges = growing
+  }
+}
+
+// With no item to widen around, the list's two ends are more use to a reader than a lone marker.
+fn first_edges(chosen: [Size], count: Size) -> List<Edge> {
+  if chosen.is_empty() {
+    return [Edge { next: 0, step: 1 }, Edge { next: count - 1, step: -1 }]
+  }
+
+  chosen.flat_map(at => [Edge { next: at - 1, step: -1 }, Edge { next: at + 1, step: 1 }])
 }
 
 // Keeps an item and its companions if the total then fits, and says whether the item is kept.

@@ -9,7 +9,7 @@ pub data Item {
   // In the same unit as the budget, such as bytes, rows or tokens. Include any separator.
   size: Size,
   // Higher priorities are added first, and equal ones in the list's order. An item with priority 0
-  // isn't kept for its own sake.
+  // is only kept as context, as a companion, or in place of a marker that would be no smaller.
   priority: Size = 0,
   is_required: Bool = false,
   // The positions of the items that this one makes no sense without. They don't need it in return,
@@ -70,7 +70,8 @@ pub fn trim(items: [Item], budget: Int, marker_size: fn(Size) -> Size) -> List<P
     fail Shortfall { needed, missing: needed - budget }
   }
 
-  plan.add_by_priority(budget)
+  chosen = plan.add_by_priority(budget)
+  plan.widen_context(chosen, budget)
   plan.selection.pieces()
 }
 

@@ -104,7 +104,7 @@ test "an item that doesn't fit is passed over for one that does" {
 }
 
 test "an item is left out if its marker or its companion doesn't fit" {
-  expect picture(items_of("..9.."), 15, 3) == "....."
+  expect picture(items_of("..9.."), 15, 3) == "#...."
 
   var items = items_of(".9...1.")
   items[1].companions = [3]
@@ -131,4 +131,38 @@ test "a short gap is filled along with its companions" {
   var items = items_of("R.R.R.....")
   items[1].companions = [3]
   expect picture(items, 65, 15) == "#####....."
+}
+
+test "context grows evenly, starting before the most important item" {
+  items = items_of("....1.......9....")
+  expect picture(items, 39, 3) == "....#......##...."
+  expect picture(items, 49, 3) == "....#......###..."
+  expect picture(items, 59, 3) == "...##......###..."
+  expect picture(items, 109, 3) == "..#####...#####.."
+}
+
+test "the lowest priority comes before any context" {
+  expect picture(items_of("...R.....1..."), 29, 3) == "...#.....#..."
+}
+
+test "context stops at an item that doesn't fit, and goes on elsewhere" {
+  var items = items_of("....R......")
+  items[2].size = 100
+  expect picture(items, 66, 3) == "...######.."
+}
+
+test "context brings its companions, which get no context of their own" {
+  var items = items_of("........R....")
+  items[7].companions = [2]
+  expect picture(items, 69, 3) == "..#...#####.."
+}
+
+test "context carries on past a companion" {
+  var items = items_of(".....R")
+  items[5].companions = [4]
+  expect picture(items, 43, 3) == "..####"
+}
+
+test "with nothing chosen, the list's start and end are kept" {
+  expect picture(items_of("........"), 33, 3) == "##.....#"
 }
