@@ -24,12 +24,16 @@ pub fn Plan.keep_required(edit self) {
 // Adds each item that has a priority and still fits, starting with the highest. Returns the items
 // that are kept for their own sake, starting with the most important.
 pub fn Plan.add_by_priority(edit self, budget: Int) -> List<Size> {
-  var chosen = List<Size>()
-  for at in by_importance(@items) {
-    if @try_to_keep(at, budget) { chosen.push(at) }
+  ranked = by_importance(@items)
+
+  // Keeping an item can shrink a marker, so one that was passed over may fit on a later pass.
+  loop {
+    kept_count = @selection.history.size
+    for at in ranked { _ = @try_to_keep(at, budget) }
+    if @selection.history.size == kept_count { break }
   }
 
-  chosen
+  ranked.filter(at => @selection.has(at))
 }
 
 // Widens the context around the chosen items in rounds, by one item on each side per round. A side

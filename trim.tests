@@ -166,3 +166,13 @@ test "context carries on past a companion" {
 test "with nothing chosen, the list's start and end are kept" {
   expect picture(items_of("........"), 33, 3) == "##.....#"
 }
+
+test "an item that was passed over gets in once a marker has shrunk" {
+  var items = items_of("1.........9")
+  items[0].size = 0
+  expect trim(items, 11, count => "{count}".size) == [
+    :kept(Span { start: 0, end: 1 }),
+    :omitted(Span { start: 1, end: 10 }),
+    :kept(Span { start: 10, end: 11 }),
+  ]
+}
