@@ -1,0 +1,68 @@
+// Fits a build log of fifty thousand lines into a notification of 600 bytes.
+
+import trim { Item, trim }
+
+const notification_bytes = 600
+
+fn marker(count: Size) -> Text { "[{count.with_noun("line", "lines")} omitted]\n" }
+
+// The last line has to stay, errors matter more than warnings, and a line makes no sense without
+// the heading of its step.
+fn describe(lines: [Text]) -> List<Item> {
+  var items = List<Item>(), heading: List<Int> = []
+  for at, line in lines {
+    if line.starts_with("==") { heading = [at] }
+    items.push(Item {
+      size: line.size + 1,  // The 1 is for its newline.
+      priority: if line.starts_with("error") {
+        2
+      } else if line.starts_with("warning") {
+        1
+      } else {
+        0
+      },
+      is_required: at == lines.size - 1,
+      companions: heading,
+    })
+  }
+
+  items
+}
+
+fn shorten(lines: [Text], budget: Int) -> Text {
+  var text = ""
+  for piece in trim(describe(lines), budget, count => marker(count).size) {
+    match piece {
+      :kept(span) => for line in lines[span.start..span.end] { text.add("{line}\n") }
+      :omitted(span) => text.add(marker(span.count()))
+    }
+  }
+
+  text
+}
+
+fn sample_log() -> List<Text> {
+  var lines = List.filled_by(50_000, at => {
+    if at < 2_000 {
+      "fetched package {at}"
+    } else if at < 30_000 {
+      "compiled unit_{at}.c"
+    } else {
+      "test {at} passed"
+    }
+  })
+
+  lines[0] = "== Fetch =="
+  lines[2_000] = "== Compile =="
+  lines[17_204] = "warning: unused variable 'rate'"
+  lines[30_000] = "== Test =="
+  lines[41_876] = "running refund_rounds_down"
+  lines[41_877] = "error: expected 1999, got 2000"
+  lines[41_878] = "  at billing/refund.c:88"
+  lines[49_999] = "Build failed: 1 test of 19,996"
+  lines
+}
+
+fn main() {
+  Console.print(shorten(sample_log(), notification_bytes).trim_end())
+}

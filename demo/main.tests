@@ -1,0 +1,20 @@
+test "the notification fits, and shows what failed and where" {
+  text = shorten(sample_log(), notification_bytes)
+  expect notification_bytes - 25 < text.size <= notification_bytes
+  expect text.contains("== Test ==\n[11,872 lines omitted]\ntest 41873 passed\n")
+  expect text.contains("running refund_rounds_down\nerror: expected 1999, got 2000\n  at billing")
+  expect text.contains("warning: unused variable 'rate'\n")
+  expect text.ends_with("Build failed: 1 test of 19,996\n")
+}
+
+test "a smaller notification has the error and not the warning" {
+  expect shorten(sample_log(), 150) == """
+    [30,000 lines omitted]
+    == Test ==
+    [11,876 lines omitted]
+    error: expected 1999, got 2000
+    [8,121 lines omitted]
+    Build failed: 1 test of 19,996
+
+    """
+}
