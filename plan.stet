@@ -2,17 +2,23 @@
 
 import bitset { BitSet }
 import ./companions { Finder }
+import ./oversize { Oversized }
 import ./selection { Selection }
 import ./trim { Item, Span }
 
-pub type Plan { items: [Item], finder: Finder, pub readonly selection: Selection }
+pub type Plan {
+  items: [Item],
+  finder: Finder,
+  oversized: Oversized,
+  pub readonly selection: Selection,
+}
 
 // One side of an item's context. It grows by taking the item at `next`, and then moves by `step`.
 type Edge { next: Int, step: Int } where step == 1 or step == -1
 
 pub fn Plan.new(items: [Item], take marker_sizes: List<Size>) -> Plan {
   selection = Selection(items.map(item => item.size), marker_sizes)
-  Plan { items, finder: Finder(items.size), selection }
+  Plan { items, finder: Finder(items.size), oversized: Oversized(items.size), selection }
 }
 
 // Keeps the required items and their companions, whatever they cost.
@@ -67,9 +73,10 @@ fn first_edges(chosen: [Size], count: Size) -> List<Edge> {
 // Keeps an item and its companions if the total then fits, and says whether the item is kept.
 fn Plan.try_to_keep(edit self, at: Size, budget: Int) -> Bool {
   if @selection.has(at) { return true }
+  if @oversized.has(@items, @selection, at, budget) { return false }
 
   kept_count = @selection.history.size
-  if not @keep_group([at], room: budget - @selection.item_total) { return false }
+  _ = @keep_group([at], room: none)
 
   // This comes before the test, since an item may only fit once a marker beside it is gone.
   @fill_short_gaps(since: kept_count)

@@ -176,3 +176,11 @@ test "an item that was passed over gets in once a marker has shrunk" {
     :kept(Span { start: 10, end: 11 }),
   ]
 }
+
+// Walking the chain again for each item would take this past the time limit.
+test "a chain of fifty thousand companions is kept as far as it fits" {
+  items =
+    List.filled_by(50_000, at => Item { size: 10, priority: at + 1, companions: [max(at - 1, 0)] })
+  expect trim(items, 250_003, _ => 3)
+    == [:kept(Span { start: 0, end: 25_000 }), :omitted(Span { start: 25_000, end: 50_000 })]
+}

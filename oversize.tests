@@ -1,0 +1,35 @@
+type Position = Int where 0 <= it < 6
+data Entry { size: Position, companions: List<Position> }
+
+// Returns a start and all that it needs, by going over every item as often as a chain can be long.
+fn needs_of(items: [Item], start: Size) -> Set<Int> {
+  var needs = Set<Int>.of([start])
+  for _ in items {
+    for at, item in items {
+      if needs.has(at) { needs.extend(item.companions) }
+    }
+  }
+
+  needs
+}
+
+test "what it remembers never changes an answer" (entries: [Entry; 6], starts: List<Position>) {
+  items = entries.map(entry => Item {
+    size: entry.size,
+    companions: entry.companions.first_items(2).map(at => Int(at)),
+  })
+
+  for budget in 0..30 {
+    var oversized = Oversized(6), kept = Set<Int>()
+    var selection = Selection(items.map(item => item.size), List.filled(7, 0))
+    for start in starts {
+      if kept.has(start) { continue }
+      with_start = kept.union(needs_of(items, start))
+      is_over = with_start.keys().sum(at => items[at].size) > budget
+      expect oversized.has(items, selection, start, budget) == is_over
+      if is_over { continue }
+      for at in with_start.difference(kept) { selection.keep(at) }
+      kept = with_start
+    }
+  }
+}
