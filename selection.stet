@@ -1,6 +1,6 @@
 // Tracks which items are kept, and what they and the markers between them add up to.
 
-import bitset { BitSet }
+import ./position_set { PositionSet }
 import ./trim { Piece, Span }
 
 // Totals are i128s, because a list's sizes can add up to more than an Int holds.
@@ -11,7 +11,7 @@ pub type Selection {
   // Indexed by the number of omitted items. A gap of none has no marker, so the first is 0.
   marker_sizes: List<Size>,
   // The kept positions, and the position just past the list, so that every gap ends at one.
-  gap_ends: BitSet,
+  gap_ends: PositionSet,
   // For each of `gap_ends`, how many omitted items come just before it.
   gap_before: List<Size>,
   // The kept positions, in the order that they were kept.
@@ -28,7 +28,7 @@ pub fn Selection.new(take sizes: List<Size>, take marker_sizes: List<Size>) -> S
   for at, size in sizes { offsets.push(offsets[at] + size) }
 
   count = sizes.size
-  var gap_ends = BitSet.new(), gap_before = List<Size>.filled(count + 1, 0)
+  var gap_ends = PositionSet(count + 1), gap_before = List<Size>.filled(count + 1, 0)
   gap_ends.add(count)
   gap_before[count] = count
   total = marker_sizes[count]
@@ -44,7 +44,7 @@ pub fn Selection.new(take sizes: List<Size>, take marker_sizes: List<Size>) -> S
   }
 }
 
-pub fn Selection.has(self, at: Int) -> Bool { at < @sizes.size and @gap_ends.has(at) }
+pub fn Selection.has(self, at: Size) -> Bool { @gap_ends.has[at] }
 
 // Returns the gap just before a kept item, if there is one.
 pub fn Selection.gap_up_to(self, at: Size) -> Span? {
