@@ -5,11 +5,11 @@ import ./trim { Piece, Span }
 
 // Totals are i128s, because a list's sizes can add up to more than an Int holds.
 pub type Selection {
-  sizes: List<Size>,
+  pub readonly sizes: List<Size>,
   // The total size of the items before each position.
   offsets: List<i128>,
   // Indexed by the number of omitted items. A gap of none has no marker, so the first is 0.
-  marker_sizes: List<Size>,
+  pub readonly marker_sizes: List<Size>,
   // The kept positions, and the position just past the list, so that every gap ends at one.
   gap_ends: PositionSet,
   // For each of `gap_ends`, how many omitted items come just before it.
@@ -19,10 +19,24 @@ pub type Selection {
   pub readonly item_total: i128,
   pub readonly total: i128,
 }
+  claim @marker_sizes.size == @sizes.size + 1 and @marker_sizes[0] == 0
+  claim @offsets.size == @sizes.size + 1 and @gap_before.size == @sizes.size + 1
+  claim @gap_ends.has.size == @sizes.size + 1 and @gap_ends.has[@sizes.size]
+  claim every at in 0..=@sizes.size {
+    if @gap_ends.has[at] { @gap_before[at] == omitted_before(@gap_ends.has, at) }
+  }
+  claim every at in @history { at < @sizes.size }
+  claim every at in 0..@sizes.size { @gap_ends.has[at] == @history.has(at) }
+  claim every i in 0..@history.size {
+    every j in 0..i { @history[i] != @history[j] }
+  }
+  claim @total == cost_before(@gap_ends.has, @sizes, @marker_sizes, @sizes.size + 1)
 
 // Starts with every item omitted.
 pub fn Selection.new(take sizes: List<Size>, take marker_sizes: List<Size>) -> Selection {
   require marker_sizes.size == sizes.size + 1 and marker_sizes[0] == 0
+  claim result.sizes == old sizes and result.marker_sizes == old marker_sizes
+  claim result.history.is_empty()
 
   var offsets: List<i128> = [0]
   for at, size in sizes { offsets.push(offsets[at] + size) }
@@ -32,6 +46,7 @@ pub fn Selection.new(take sizes: List<Size>, take marker_sizes: List<Size>) -> S
   gap_ends.add(count)
   gap_before[count] = count
   total = marker_sizes[count]
+  proof nothing_kept(gap_ends.has, sizes, marker_sizes)
   Selection {
     sizes,
     offsets,
@@ -44,7 +59,12 @@ pub fn Selection.new(take sizes: List<Size>, take marker_sizes: List<Size>) -> S
   }
 }
 
-pub fn Selection.has(self, at: Size) -> Bool { @gap_ends.has[at] }
+pub fn Selection.has(self, at: Size) -> Bool {
+  require at < @sizes.size
+  claim result == @history.has(at)
+
+  @gap_ends.has[at]
+}
 
 // Returns the gap just before a kept item, if there is one.
 pub fn Selection.gap_up_to(self, at: Size) -> Span? {
@@ -63,8 +83,10 @@ pub fn Selection.marker_saves_room(self, gap: Span) -> Bool {
 // Keeps an omitted item, which splits its gap in two.
 pub fn Selection.keep(edit self, at: Size) {
   require at < @sizes.size and not @has(at)
+  claim @history == old @history + [at]
 
   end = @next_gap_end(at)
+  proof split_gap(@gap_ends.has, @sizes, @marker_sizes, at, end)
   whole = @gap_before[end]
   after = end - at - 1
   before = whole - after - 1
@@ -78,22 +100,35 @@ pub fn Selection.keep(edit self, at: Size) {
 
 // Omits the items that were kept most recently, until only `count` are left.
 pub fn Selection.undo_to(edit self, count: Size) {
+  claim @history == (old @history)[..min(count, old @history.size)]
+
   while @history.size > count { @undo_last() }
 }
 
 fn Selection.undo_last(edit self) {
-  at = @history.pop() else panic("nothing is kept")
+  require not @history.is_empty()
+  claim @history == (old @history)[..old @history.size - 1]
+
+  at = @history[@history.size - 1]
   end = @next_gap_end(at)
+  spec omitted = @gap_ends.has.with_item_at(at, false)
+  proof split_gap(omitted, @sizes, @marker_sizes, at, end)
+  prove omitted.with_item_at(at, true) == @gap_ends.has
   before = @gap_before[at]
   after = @gap_before[end]
   whole = before + 1 + after
   @gap_ends.remove(at)
   @gap_before[end] = whole
+  _ = @history.pop()
   @item_total -= @sizes[at]
   @total -= @sizes[at] + @marker_sizes[before] + @marker_sizes[after] - @marker_sizes[whole]
 }
 
 fn Selection.next_gap_end(self, at: Size) -> Size {
+  require at < @sizes.size
+  claim at < result <= @sizes.size and @gap_ends.has[result]
+  claim every between in at + 1..result { not @gap_ends.has[between] }
+
   @gap_ends.first_from(at + 1) else panic("the list's end is always a gap's end")
 }
 
@@ -111,4 +146,103 @@ pub fn Selection.pieces(self) -> List<Piece> {
   }
 
   pieces
+}
+
+// The terms below take a Bool for each position, and one past the list, that says whether it's one
+// of `gap_ends`.
+
+// How many omitted items come just before a position.
+spec fn omitted_before(ends: [Bool], at: Int) -> Int {
+  claim result >= 0
+  claim if 0 <= at <= ends.size {
+    result <= at
+      and (every before in at - result..at { not ends[before] })
+      and (result == at or ends[at - result - 1])
+  }
+
+  if 0 < at <= ends.size and not ends[at - 1] { omitted_before(ends, at - 1) + 1 } else { 0 }
+}
+
+// A kept item pays for itself and for the marker before it, and the list's end for the last marker.
+spec fn charge(ends: [Bool], sizes: [Size], marker_sizes: [Size], at: Int) -> Int {
+  if not (ends.get(at) else false) { return 0 }
+  (sizes.get(at) else 0) + (marker_sizes.get(omitted_before(ends, at)) else 0)
+}
+
+spec fn cost_before(ends: [Bool], sizes: [Size], marker_sizes: [Size], end: Int) -> Int {
+  if end <= 0 { return 0 }
+  cost_before(ends, sizes, marker_sizes, end - 1) + charge(ends, sizes, marker_sizes, end - 1)
+}
+
+proof fn nothing_kept(ends: [Bool], sizes: [Size], marker_sizes: [Size]) {
+  require ends.size == sizes.size + 1 and marker_sizes.size == ends.size
+  require ends[sizes.size] and every at in 0..sizes.size { not ends[at] }
+  claim omitted_before(ends, sizes.size) == sizes.size
+  claim cost_before(ends, sizes, marker_sizes, ends.size) == marker_sizes[sizes.size]
+
+  prove every at in 0..=sizes.size { cost_before(ends, sizes, marker_sizes, at) == 0 }
+}
+
+// Keeping `at`, in the gap that stops at `end`, changes the charges of those two and no others.
+proof fn split_gap(ends: [Bool], sizes: [Size], marker_sizes: [Size], at: Int, end: Int) {
+  require ends.size == sizes.size + 1 and marker_sizes.size == ends.size
+  require 0 <= at < end < ends.size and ends[end] and every between in at..end { not ends[between] }
+
+  spec split = ends.with_item_at(at, true)
+  spec whole = omitted_before(ends, end)
+  claim whole >= end - at
+  claim omitted_before(split, at) == whole - (end - at)
+    and omitted_before(split, end) == end - at - 1
+  claim every other in 0..ends.size {
+    if ends[other] and other != end { omitted_before(split, other) == omitted_before(ends, other) }
+  }
+
+  claim cost_before(split, sizes, marker_sizes, ends.size)
+      - cost_before(ends, sizes, marker_sizes, ends.size)
+    == sizes[at]
+      + marker_sizes[whole - (end - at)]
+      + marker_sizes[end - at - 1]
+      - marker_sizes[whole]
+
+  prove whole >= end - at
+  prove omitted_before(split, at) == whole - (end - at)
+    and omitted_before(split, end) == end - at - 1
+  prove every other in 0..ends.size {
+    if ends[other] and other != end { omitted_before(split, other) == omitted_before(ends, other) }
+  }
+
+  two_charges_differ(ends, split, sizes, marker_sizes, at, end, ends.size)
+}
+
+proof fn two_charges_differ(
+  a: [Bool],
+  b: [Bool],
+  sizes: [Size],
+  marker_sizes: [Size],
+  first: Int,
+  second: Int,
+  end: Int,
+) {
+  require 0 <= first < second
+  require every at in 0..end {
+    at == first
+      or at == second
+      or charge(a, sizes, marker_sizes, at) == charge(b, sizes, marker_sizes, at)
+  }
+
+  claim cost_before(b, sizes, marker_sizes, end) - cost_before(a, sizes, marker_sizes, end)
+    == (if first < end {
+      charge(b, sizes, marker_sizes, first) - charge(a, sizes, marker_sizes, first)
+    } else {
+      0
+    })
+      + (if second < end {
+        charge(b, sizes, marker_sizes, second) - charge(a, sizes, marker_sizes, second)
+      } else {
+        0
+      })
+
+  if end > 0 {
+    two_charges_differ(a, b, sizes, marker_sizes, first, second, end - 1)
+  }
 }
