@@ -1,7 +1,7 @@
 // Tracks which items are kept, and what they and the markers between them add up to.
 
 import ./position_set { PositionSet }
-import ./trim { Piece, Span }
+import ./trim { Piece, Span, covers_in_order, shows }
 
 // Totals are i128s, because a list's sizes can add up to more than an Int holds.
 pub type Selection {
@@ -134,18 +134,48 @@ fn Selection.next_gap_end(self, at: Size) -> Size {
 
 // Returns the kept stretches and the gaps, in order.
 pub fn Selection.pieces(self) -> List<Piece> {
+  claim covers_in_order(result, @sizes.size)
+  claim every at in 0..@sizes.size { shows(result, at) == @history.has(at) }
+  claim result.sum(piece => piece_size(piece, @sizes, @marker_sizes)) == @total
+
   count = @sizes.size
+  spec ends = @gap_ends.has
   var pieces = List<Piece>(), start = 0
   while start < count {
+    invariant 0 <= start <= count and covers_in_order(pieces, start)
+    invariant if 0 < start < count { ends[start] != ends[start - 1] }
+    invariant if start > 0 { (pieces[pieces.size - 1] is :kept(_)) == ends[start - 1] }
+    invariant every at in 0..count { shows(pieces, at) == (at < start and ends[at]) }
+    invariant pieces.sum(piece => piece_size(piece, @sizes, @marker_sizes))
+      == cost_before(ends, @sizes, @marker_sizes, start)
+        + @marker_sizes[omitted_before(ends, start)]
+
     is_kept = @has(start)
     var end = start + 1
     while end < count and @has(end) == is_kept { end += 1 }
+    prove every at in start..end { ends[at] == is_kept }
+    proof run_cost(ends, @sizes, @marker_sizes, start, end)
     span = Span { start, end }
     pieces.push(if is_kept { :kept(span) } else { :omitted(span) })
     start = end
   }
 
   pieces
+}
+
+pub spec fn piece_size(piece: Piece, sizes: [Size], marker_sizes: [Size]) -> Int {
+  match piece {
+    :kept(span) => if span.end <= sizes.size { sizes[span.start..span.end].sum() } else { 0 }
+    :omitted(span) => marker_sizes.get(span.end - span.start) else 0
+  }
+}
+
+// So undoing what was kept brings back the earlier total.
+pub proof fn total_follows_from_history(a: Selection, b: Selection) {
+  require a.sizes == b.sizes and a.marker_sizes == b.marker_sizes and a.history == b.history
+  claim a.total == b.total
+
+  prove a.gap_ends.has == b.gap_ends.has
 }
 
 // The terms below take a Bool for each position, and one past the list, that says whether it's one
@@ -245,4 +275,21 @@ proof fn two_charges_differ(
   if end > 0 {
     two_charges_differ(a, b, sizes, marker_sizes, first, second, end - 1)
   }
+}
+
+// What a run of kept items, or of omitted ones, adds to the cost.
+proof fn run_cost(ends: [Bool], sizes: [Size], marker_sizes: [Size], start: Int, end: Int) {
+  require ends.size == sizes.size + 1 and marker_sizes.size == ends.size and marker_sizes[0] == 0
+  require 0 <= start < end <= sizes.size and every at in start..end { ends[at] == ends[start] }
+
+  spec added =
+    cost_before(ends, sizes, marker_sizes, end) - cost_before(ends, sizes, marker_sizes, start)
+  claim if ends[start] {
+    added == marker_sizes[omitted_before(ends, start)] + sizes[start..end].sum()
+      and omitted_before(ends, end) == 0
+  } else {
+    added == 0 and omitted_before(ends, end) == omitted_before(ends, start) + end - start
+  }
+
+  if end > start + 1 { run_cost(ends, sizes, marker_sizes, start, end - 1) }
 }

@@ -25,6 +25,12 @@ pub fn Span.count(self) -> Size { @end - @start }
 // A stretch of items to show, or a gap to show one marker for.
 pub type Piece = kept(Span) | omitted(Span)
 
+pub fn Piece.span(self) -> Span {
+  match self {
+    :kept(span) | :omitted(span) => span
+  }
+}
+
 // The budget is too small for the required items, their companions and the markers around them. A
 // budget of `needed`, which is `missing` more, is enough. These are i128s because sizes can add up
 // to more than an Int holds.
@@ -81,4 +87,25 @@ fn check_companions(items: [Item]) fails NoSuchCompanion {
       if not (0 <= companion < items.size) { fail NoSuchCompanion { item: at, companion } }
     }
   }
+}
+
+// Whether the pieces run through `count` items in order, with none skipped or repeated, and with no
+// two stretches or two markers side by side.
+pub spec fn covers_in_order(pieces: [Piece], count: Int) -> Bool {
+  pieces.sum(piece => piece.span().count()) == count
+    and (if pieces.size == 0 {
+      count == 0
+    } else {
+      pieces[0].span().start == 0 and pieces[pieces.size - 1].span().end == count
+    })
+    and (every piece in pieces { piece.span().end <= count })
+    and every i in 1..pieces.size {
+      pieces[i].span().start == pieces[i - 1].span().end
+        and (pieces[i] is :kept(_)) != (pieces[i - 1] is :kept(_))
+    }
+}
+
+// Whether the item at a position is in one of the kept stretches.
+pub spec fn shows(pieces: [Piece], at: Int) -> Bool {
+  any piece in pieces { piece is :kept(span) and span.start <= at < span.end }
 }
