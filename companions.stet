@@ -1,12 +1,17 @@
 // Finds what else has to be kept along with some items.
 
 import ./selection { Selection }
-import ./trim { Item }
+import ./trim { Item, companions_exist }
 
-// `is_found` is all false between searches. It's kept so that a search only pays for what it finds.
-pub type Finder { is_found: List<Bool> }
+// It's kept between searches, so that a search only pays for what it finds.
+pub type Finder { pub readonly is_found: List<Bool> }
+  claim every is_found in @is_found { not is_found }
 
-pub fn Finder.new(count: Size) -> Finder { Finder { is_found: List.filled(count, false) } }
+pub fn Finder.new(count: Size) -> Finder {
+  claim result.is_found.size == count
+
+  Finder { is_found: List.filled(count, false) }
+}
 
 // Returns the omitted items among `wanted`, their companions, those items' companions and so on,
 // once each. If there's a `room`, it stops and returns none when their sizes add up to more.
@@ -14,27 +19,79 @@ pub fn Finder.group(
   edit self,
   items: [Item],
   selection: Selection,
-  wanted: [Size],
+  wanted: [Int],
   room: i128?,
 ) -> List<Size>? {
+  proved require items.size == @is_found.size and items.size == selection.sizes.size
+  proved require companions_exist(items) and every at in wanted { 0 <= at < items.size }
+  claim @is_found.size == old @is_found.size
+  claim room is not none or result is not none
+  claim if result is some(group) {
+    are_new(group, selection)
+      and all_within(wanted, selection.history, group)
+      and every at in group { all_within(items[at].companions, selection.history, group) }
+  }
+
   var found = List<Size>()
-  for at in wanted { @add(selection, at, edit found) }
+  add_new(edit @is_found, edit found, selection, wanted)
 
   var done = 0, size: i128 = 0
   while done < found.size {
+    invariant @is_found.size == items.size and marks(@is_found, found) and are_new(found, selection)
+    invariant 0 <= done <= found.size and all_within(wanted, selection.history, found)
+    invariant every i in 0..done {
+      all_within(items[found[i]].companions, selection.history, found)
+    }
+
+    decreases @is_found.count(is_found => not is_found) + found.size - done
+
     item = items[found[done]]
     size += item.size
     if room is some(limit) and size > limit { break }
-    for companion in item.companions { @add(selection, companion, edit found) }
+    add_new(edit @is_found, edit found, selection, item.companions)
     done += 1
   }
 
-  for at in found { @is_found[at] = false }
+  for i, at in found {
+    invariant @is_found.size == items.size
+    invariant every other in 0..items.size {
+      if @is_found[other] { found[i..].has(other) }
+    }
+
+    @is_found[at] = false
+  }
+
   if done == found.size { found } else { none }
 }
 
-fn Finder.add(edit self, selection: Selection, at: Size, edit found: List<Size>) {
-  if @is_found[at] or selection.has(at) { return }
-  @is_found[at] = true
-  found.push(at)
+fn add_new(edit is_found: List<Bool>, edit found: List<Size>, selection: Selection, wanted: [Int]) {
+  proved require is_found.size == selection.sizes.size
+    and every at in wanted { 0 <= at < is_found.size }
+  proved require marks(is_found, found) and are_new(found, selection)
+  claim is_found.size == old is_found.size and marks(is_found, found) and are_new(found, selection)
+  claim (old found).is_prefix_of(found) and all_within(wanted, selection.history, found)
+  claim is_found.count(flag => not flag) + found.size
+    == (old is_found).count(flag => not flag) + old found.size
+
+  for at in wanted {
+    if is_found[at] or selection.has(at) { continue }
+    is_found[at] = true
+    found.push(at)
+  }
+}
+
+spec fn marks(is_found: [Bool], found: [Size]) -> Bool {
+  every at in 0..is_found.size { is_found[at] == found.has(at) }
+}
+
+// Whether these are omitted items, with none of them twice.
+pub spec fn are_new(group: [Size], selection: Selection) -> Bool {
+  (every at in group { at < selection.sizes.size and not selection.history.has(at) })
+    and every i in 0..group.size {
+      every j in 0..i { group[i] != group[j] }
+    }
+}
+
+pub spec fn all_within(positions: [Int], kept: [Size], group: [Size]) -> Bool {
+  every at in positions { at >= 0 and (kept.has(at) or group.has(at)) }
 }

@@ -1,35 +1,53 @@
 // Decides which items to keep.
 
-import bitset { BitSet }
 import ./companions { Finder }
 import ./oversize { Oversized }
-import ./selection { Selection }
-import ./trim { Item, Span }
+import ./selection { Selection, total_follows_from_history }
+import ./trim { Item, Span, companions_exist }
 
 pub type Plan {
-  items: [Item],
+  pub readonly items: [Item],
   finder: Finder,
   oversized: Oversized,
   pub readonly selection: Selection,
 }
+  claim @selection.sizes == @items.map(item => item.size) and @finder.is_found.size == @items.size
+  claim companions_exist(@items)
+  claim has_companions(@items, @selection.history)
 
 // One side of an item's context. It grows by taking the item at `next`, and then moves by `step`.
 type Edge { next: Int, step: Int } where step == 1 or step == -1
 
 pub fn Plan.new(items: [Item], take marker_sizes: List<Size>) -> Plan {
+  proved require companions_exist(items)
+  require marker_sizes.size == items.size + 1 and marker_sizes[0] == 0
+  claim result.items == items and result.selection.marker_sizes == old marker_sizes
+
   selection = Selection(items.map(item => item.size), marker_sizes)
   Plan { items, finder: Finder(items.size), oversized: Oversized(items.size), selection }
 }
 
 // Keeps the required items and their companions, whatever they cost.
 pub fn Plan.keep_required(edit self) {
+  claim @extends(old self)
+  claim every at, item in @items {
+    if item.is_required { @selection.history.has(at) }
+  }
+
   _ = @keep_group(positions_where(@items, item => item.is_required), room: none)
+  prove every at, item in @items {
+    if item.is_required { @selection.history.has(at) }
+  }
+
   @fill_short_gaps(since: 0)
 }
 
 // Adds each item that has a priority and still fits, starting with the highest. Returns the items
 // that are kept for their own sake, starting with the most important.
-pub fn Plan.add_by_priority(edit self, budget: Int) -> List<Size> {
+pub fn Plan.add_by_priority(edit self, budget: Int) -> List<Int> {
+  claim @extends(old self)
+  claim if old @selection.total <= budget { @selection.total <= budget }
+
   ranked = by_importance(@items)
 
   // Keeping an item can shrink a marker, so one that was passed over may fit on a later pass.
@@ -44,9 +62,12 @@ pub fn Plan.add_by_priority(edit self, budget: Int) -> List<Size> {
 
 // Widens the context around the chosen items in rounds, by one item on each side per round. A side
 // stops at the first item that doesn't fit, so that context has no holes.
-pub fn Plan.widen_context(edit self, chosen: [Size], budget: Int) {
+pub fn Plan.widen_context(edit self, chosen: [Int], budget: Int) {
+  claim @extends(old self)
+  claim if old @selection.total <= budget { @selection.total <= budget }
+
   // A side also stops at another chosen item, whose own context goes on from there.
-  is_chosen = BitSet.of(chosen)
+  is_chosen = Set.of(chosen)
   var edges = first_edges(chosen, @items.size)
   while not edges.is_empty() {
     var growing = List<Edge>()
@@ -62,7 +83,7 @@ pub fn Plan.widen_context(edit self, chosen: [Size], budget: Int) {
 }
 
 // With no item to widen around, the list's two ends are more use to a reader than a lone marker.
-fn first_edges(chosen: [Size], count: Size) -> List<Edge> {
+fn first_edges(chosen: [Int], count: Size) -> List<Edge> {
   if chosen.is_empty() {
     return [Edge { next: 0, step: 1 }, Edge { next: count - 1, step: -1 }]
   }
@@ -72,6 +93,10 @@ fn first_edges(chosen: [Size], count: Size) -> List<Edge> {
 
 // Keeps an item and its companions if the total then fits, and says whether the item is kept.
 fn Plan.try_to_keep(edit self, at: Size, budget: Int) -> Bool {
+  require at < @items.size
+  claim @extends(old self)
+  claim if old @selection.total <= budget { @selection.total <= budget }
+
   if @selection.has(at) { return true }
   if @oversized.has(@items, @selection, at, budget) { return false }
 
@@ -82,11 +107,14 @@ fn Plan.try_to_keep(edit self, at: Size, budget: Int) -> Bool {
   @fill_short_gaps(since: kept_count)
   if @selection.total <= budget { return true }
   @selection.undo_to(kept_count)
+  proof total_follows_from_history(@selection, old @selection)
   false
 }
 
 // Tries to fill the gaps on both sides of each item that was kept after the first `since`.
 fn Plan.fill_short_gaps(edit self, since: Size) {
+  claim @extends(old self)
+
   var next = since
   while next < @selection.history.size {
     at = @selection.history[next]
@@ -98,11 +126,14 @@ fn Plan.fill_short_gaps(edit self, since: Size) {
 
 // Keeps a gap's items and their companions in place of its marker, unless the total would grow.
 fn Plan.fill_if_no_larger(edit self, gap: Span) {
+  require gap.end <= @items.size
+  claim @extends(old self)
+
   if @selection.marker_saves_room(gap) { return }
 
   kept_count = @selection.history.size
   total = @selection.total
-  positions = List<Size>.filled_by(gap.count(), offset => gap.start + offset)
+  positions = List.filled_by(gap.count(), offset => gap.start + offset)
   if @keep_group(positions, room: total - @selection.item_total) and @selection.total > total {
     @selection.undo_to(kept_count)
   }
@@ -110,24 +141,54 @@ fn Plan.fill_if_no_larger(edit self, gap: Span) {
 
 // Keeps the wanted items and their companions. If those that are new wouldn't fit in `room` even
 // without markers, it keeps none of them and returns false.
-fn Plan.keep_group(edit self, wanted: [Size], room: i128?) -> Bool {
+fn Plan.keep_group(edit self, wanted: [Int], room: i128?) -> Bool {
+  proved require every at in wanted { 0 <= at < @items.size }
+  claim @extends(old self)
+  claim if room is none {
+    every at in wanted { @selection.history.has(at) }
+  }
+
   group = @finder.group(@items, @selection, wanted, room) else return false
-  for at in group { @selection.keep(at) }
+  for i, at in group {
+    invariant @selection.history == old @selection.history + group[..i]
+
+    @selection.keep(at)
+  }
+
   true
 }
 
 // Returns the positions of the items that are wanted for their own sake: the required ones, and
 // then those with a priority. Each of the two runs from the highest priority to the lowest.
-fn by_importance(items: [Item]) -> List<Size> {
+fn by_importance(items: [Item]) -> List<Int> {
   positions_where(items, item => item.is_required or item.priority > 0)
     .sorted_by(at => (not items[at].is_required, -items[at].priority))
 }
 
-fn positions_where(items: [Item], matches: fn(Item) -> Bool) -> List<Size> {
-  var positions = List<Size>()
+fn positions_where(items: [Item], matches: fn(Item) -> Bool) -> List<Int> {
+  claim every at in result { 0 <= at < items.size }
+  claim every at, item in items {
+    if matches(item) { result.has(at) }
+  }
+
+  var positions = List<Int>()
   for at, item in items {
     if matches(item) { positions.push(at) }
   }
 
   positions
+}
+
+// Whether this plan is for the same list as an earlier one, and has kept all that it had.
+pub spec fn Plan.extends(self, earlier: Plan) -> Bool {
+  @items == earlier.items
+    and @selection.marker_sizes == earlier.selection.marker_sizes
+    and earlier.selection.history.is_prefix_of(@selection.history)
+}
+
+spec fn has_companions(items: [Item], kept: [Size]) -> Bool {
+  every at in kept {
+    at < items.size
+      and every companion in items[at].companions { companion >= 0 and kept.has(companion) }
+  }
 }

@@ -3,6 +3,7 @@
 pub module
 
 import ./plan { Plan }
+import ./selection { piece_size }
 
 // Describes one entry of the caller's list.
 pub data Item {
@@ -57,6 +58,33 @@ NoSuchCompanion is Shown {
 // any number from 1 to the list's length, once each.
 pub fn trim(items: [Item], budget: Int, marker_size: fn(Size) -> Size) -> List<Piece>
     fails Shortfall | NoSuchCompanion {
+  // Kept items and markers together never exceed the budget.
+  claim if succeeds {
+    result.sum(piece => match piece {
+      :kept(span) => items[span.start..span.end].sum(item => item.size)
+      :omitted(span) => marker_size(span.count())
+    }) <= budget
+  }
+
+  claim if succeeds { covers_in_order(result, items.size) }
+  claim if succeeds {
+    every at, item in items {
+      (shows(result, at) or not item.is_required)
+        and if shows(result, at) {
+          every companion in item.companions { shows(result, companion) }
+        }
+    }
+  }
+
+  claim (fails NoSuchCompanion) == not companions_exist(items)
+  claim if fails Shortfall(short) {
+    budget < short.needed <= items.sum(item => item.size) and short.missing == short.needed - budget
+  }
+
+  claim if succeeds and items.sum(item => item.size) <= budget {
+    every at in 0..items.size { shows(result, at) }
+  }
+
   check_companions(items)
 
   var whole: i128 = 0
@@ -66,7 +94,12 @@ pub fn trim(items: [Item], budget: Int, marker_size: fn(Size) -> Size) -> List<P
   }
 
   var marker_sizes: List<Size> = [0]
-  for count in 1..=items.size { marker_sizes.push(marker_size(count)) }
+  for count in 1..items.size + 1 {
+    invariant marker_sizes.size == count and marker_sizes[0] == 0
+    invariant every earlier in 1..count { marker_sizes[earlier] == marker_size(earlier) }
+
+    marker_sizes.push(marker_size(count))
+  }
 
   var plan = Plan(items, marker_sizes)
   plan.keep_required()
@@ -78,10 +111,25 @@ pub fn trim(items: [Item], budget: Int, marker_size: fn(Size) -> Size) -> List<P
 
   chosen = plan.add_by_priority(budget)
   plan.widen_context(chosen, budget)
-  plan.selection.pieces()
+  pieces = plan.selection.pieces()
+  prove every at, item in items {
+    if item.is_required { plan.selection.history.has(at) }
+  }
+
+  prove every at in 0..items.size { shows(pieces, at) == plan.selection.history.has(at) }
+  prove every piece in pieces {
+    piece_size(piece, plan.selection.sizes, plan.selection.marker_sizes) == match piece {
+      :kept(span) => items[span.start..span.end].sum(item => item.size)
+      :omitted(span) => marker_size(span.count())
+    }
+  }
+
+  pieces
 }
 
 fn check_companions(items: [Item]) fails NoSuchCompanion {
+  claim succeeds == companions_exist(items)
+
   for at, item in items {
     for companion in item.companions {
       if not (0 <= companion < items.size) { fail NoSuchCompanion { item: at, companion } }
@@ -108,4 +156,10 @@ pub spec fn covers_in_order(pieces: [Piece], count: Int) -> Bool {
 // Whether the item at a position is in one of the kept stretches.
 pub spec fn shows(pieces: [Piece], at: Int) -> Bool {
   any piece in pieces { piece is :kept(span) and span.start <= at < span.end }
+}
+
+pub spec fn companions_exist(items: [Item]) -> Bool {
+  every item in items {
+    every companion in item.companions { 0 <= companion < items.size }
+  }
 }
