@@ -5,7 +5,5 @@ import ./trim { Item, Piece, trim }
 // The claims of `trim` are proved for each closure that it's given. This one can give any size for
 // any count, so it stands for all of them.
 pub fn trim_with_any_markers(items: [Item], budget: Int, marker_sizes: [Size]) -> List<Piece> {
-  require marker_sizes.size > items.size
-
   trim(items, budget, count => marker_sizes.get(count) else 0)
 }

@@ -1,0 +1,93 @@
+// Lemmas about how keeping an item changes a selection's cost.
+
+part of selection
+
+proof fn nothing_kept(ends: [Bool], sizes: [Size], marker_sizes: [Size]) {
+  require ends.size == sizes.size + 1 and marker_sizes.size == ends.size
+  require ends[sizes.size] and every at in 0..sizes.size { not ends[at] }
+  claim omitted_before(ends, sizes.size) == sizes.size
+  claim cost_before(ends, sizes, marker_sizes, ends.size) == marker_sizes[sizes.size]
+
+  prove every at in 0..=sizes.size { cost_before(ends, sizes, marker_sizes, at) == 0 }
+}
+
+// Keeping `at`, in the gap that stops at `end`, changes the charges of those two and no others.
+proof fn split_gap(ends: [Bool], sizes: [Size], marker_sizes: [Size], at: Int, end: Int) {
+  require ends.size == sizes.size + 1 and marker_sizes.size == ends.size
+  require 0 <= at < end < ends.size and ends[end] and every between in at..end { not ends[between] }
+
+  spec split = ends.with_item_at(at, true)
+  spec whole = omitted_before(ends, end)
+  claim whole >= end - at
+  claim omitted_before(split, at) == whole - (end - at)
+    and omitted_before(split, end) == end - at - 1
+  claim every other in 0..ends.size {
+    if ends[other] and other != end { omitted_before(split, other) == omitted_before(ends, other) }
+  }
+
+  claim cost_before(split, sizes, marker_sizes, ends.size)
+      - cost_before(ends, sizes, marker_sizes, ends.size)
+    == sizes[at]
+      + marker_sizes[whole - (end - at)]
+      + marker_sizes[end - at - 1]
+      - marker_sizes[whole]
+
+  prove whole >= end - at
+  prove omitted_before(split, at) == whole - (end - at)
+    and omitted_before(split, end) == end - at - 1
+  prove every other in 0..ends.size {
+    if ends[other] and other != end { omitted_before(split, other) == omitted_before(ends, other) }
+  }
+
+  two_charges_differ(ends, split, sizes, marker_sizes, at, end, ends.size)
+}
+
+proof fn two_charges_differ(
+  a: [Bool],
+  b: [Bool],
+  sizes: [Size],
+  marker_sizes: [Size],
+  first: Int,
+  second: Int,
+  end: Int,
+) {
+  require 0 <= first < second
+  require every at in 0..end {
+    at == first
+      or at == second
+      or charge(a, sizes, marker_sizes, at) == charge(b, sizes, marker_sizes, at)
+  }
+
+  claim cost_before(b, sizes, marker_sizes, end) - cost_before(a, sizes, marker_sizes, end)
+    == (if first < end {
+      charge(b, sizes, marker_sizes, first) - charge(a, sizes, marker_sizes, first)
+    } else {
+      0
+    })
+      + (if second < end {
+        charge(b, sizes, marker_sizes, second) - charge(a, sizes, marker_sizes, second)
+      } else {
+        0
+      })
+
+  if end > 0 {
+    two_charges_differ(a, b, sizes, marker_sizes, first, second, end - 1)
+  }
+}
+
+// What a run of kept items, or of omitted ones, adds to the cost.
+proof fn run_cost(ends: [Bool], sizes: [Size], marker_sizes: [Size], start: Int, end: Int) {
+  require ends.size == sizes.size + 1 and marker_sizes.size == ends.size and marker_sizes[0] == 0
+  require 0 <= start < end <= sizes.size and every at in start..end { ends[at] == ends[start] }
+
+  spec added =
+    cost_before(ends, sizes, marker_sizes, end) - cost_before(ends, sizes, marker_sizes, start)
+  claim if ends[start] {
+    added == marker_sizes[omitted_before(ends, start)] + sizes[start..end].sum()
+      and omitted_before(ends, end) == 0
+  } else {
+    added == 0 and omitted_before(ends, end) == omitted_before(ends, start) + end - start
+  }
+
+  if end > start + 1 { run_cost(ends, sizes, marker_sizes, start, end - 1) }
+}
