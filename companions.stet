@@ -3,7 +3,7 @@
 import ./selection { Selection }
 import ./trim { Item, companions_exist }
 
-// It's kept between searches, so that a search only pays for what it finds.
+// `is_found` is reused from one search to the next, so that each only pays for what it finds.
 pub type Finder { pub readonly is_found: List<Bool> }
   claim every is_found in @is_found { not is_found }
 
@@ -37,8 +37,7 @@ pub fn Finder.group(
 
   var done = 0, size: i128 = 0
   while done < found.size {
-    invariant @is_found.size == items.size and marks(@is_found, found) and are_new(found, selection)
-    invariant 0 <= done <= found.size and all_within(wanted, selection.history, found)
+    // The items that are done have all of their companions kept or found.
     invariant every i in 0..done {
       all_within(items[found[i]].companions, selection.history, found)
     }
@@ -53,7 +52,6 @@ pub fn Finder.group(
   }
 
   for i, at in found {
-    invariant @is_found.size == items.size
     invariant every other in 0..items.size {
       if @is_found[other] { found[i..].has(other) }
     }

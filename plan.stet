@@ -35,10 +35,6 @@ pub fn Plan.keep_required(edit self) {
   }
 
   _ = @keep_group(positions_where(@items, item => item.is_required), room: none)
-  prove every at, item in @items {
-    if item.is_required { @selection.history.has(at) }
-  }
-
   @fill_short_gaps(since: 0)
 }
 

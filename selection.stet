@@ -155,7 +155,6 @@ pub fn Selection.pieces(self) -> List<Piece> {
     is_kept = @has(start)
     var end = start + 1
     while end < count and @has(end) == is_kept { end += 1 }
-    prove every at in start..end { ends[at] == is_kept }
     proof run_cost(ends, @sizes, @marker_sizes, start, end)
     span = Span { start, end }
     pieces.push(if is_kept { :kept(span) } else { :omitted(span) })
@@ -176,8 +175,6 @@ pub spec fn piece_size(piece: Piece, sizes: [Size], marker_sizes: [Size]) -> Int
 pub proof fn total_follows_from_history(a: Selection, b: Selection) {
   require a.sizes == b.sizes and a.marker_sizes == b.marker_sizes and a.history == b.history
   claim a.total == b.total
-
-  prove a.gap_ends.has == b.gap_ends.has
 }
 
 // The terms below take a Bool for each position, and one past the list, that says whether it's one

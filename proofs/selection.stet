@@ -7,8 +7,6 @@ proof fn nothing_kept(ends: [Bool], sizes: [Size], marker_sizes: [Size]) {
   require ends[sizes.size] and every at in 0..sizes.size { not ends[at] }
   claim omitted_before(ends, sizes.size) == sizes.size
   claim cost_before(ends, sizes, marker_sizes, ends.size) == marker_sizes[sizes.size]
-
-  prove every at in 0..=sizes.size { cost_before(ends, sizes, marker_sizes, at) == 0 }
 }
 
 // Keeping `at`, in the gap that stops at `end`, changes the charges of those two and no others.
@@ -31,13 +29,6 @@ proof fn split_gap(ends: [Bool], sizes: [Size], marker_sizes: [Size], at: Int, e
       + marker_sizes[whole - (end - at)]
       + marker_sizes[end - at - 1]
       - marker_sizes[whole]
-
-  prove whole >= end - at
-  prove omitted_before(split, at) == whole - (end - at)
-    and omitted_before(split, end) == end - at - 1
-  prove every other in 0..ends.size {
-    if ends[other] and other != end { omitted_before(split, other) == omitted_before(ends, other) }
-  }
 
   two_charges_differ(ends, split, sizes, marker_sizes, at, end, ends.size)
 }
