@@ -184,3 +184,9 @@ test "a chain of fifty thousand companions is kept as far as it fits" {
   expect trim(items, 250_003, _ => 3)
     == [:kept(Span { start: 0, end: 25_000 }), :omitted(Span { start: 25_000, end: 50_000 })]
 }
+
+test "the largest budget is met exactly by the largest sizes" {
+  items = List.filled(256, Item { size: 1 << 56, priority: 1 })
+  expect trim(items, Int.max_value(), _ => (1 << 56) - 1)
+    == [:kept(Span { start: 0, end: 127 }), :omitted(Span { start: 127, end: 256 })]
+}
