@@ -68,7 +68,7 @@ For every list, budget and set of marker sizes, if the call returns:
 - The pieces run through the list in order, and the kept items plus the omitted counts equal its length. Two markers are never side by side.
 - A list that fits comes back whole.
 
-`NoSuchCompanion` is reported exactly when there's such a companion. A shortfall asks for more than the budget, and for no more than the whole list takes.
+`NoSuchCompanion` is reported exactly when there's such a companion, and names the first one. A shortfall asks for more than the budget, and for no more than the whole list takes.
 
 ## What's only tested
 - A budget of `needed` succeeds, and any smaller one fails. It's never more than the required items, their companions and their markers take.

@@ -77,6 +77,7 @@ pub fn trim(items: [Item], budget: Int, marker_size: fn(Size) -> Size) -> List<P
   }
 
   claim (fails NoSuchCompanion) == not companions_exist(items)
+  claim if fails NoSuchCompanion(named) { is_first_missing(named, items) }
   claim if fails Shortfall(short) {
     budget < short.needed <= items.sum(item => item.size) and short.missing == short.needed - budget
   }
@@ -129,6 +130,7 @@ pub fn trim(items: [Item], budget: Int, marker_size: fn(Size) -> Size) -> List<P
 
 fn check_companions(items: [Item]) fails NoSuchCompanion {
   claim succeeds == companions_exist(items)
+  claim if fails NoSuchCompanion(named) { is_first_missing(named, items) }
 
   for at, item in items {
     for companion in item.companions {
@@ -162,4 +164,17 @@ pub spec fn companions_exist(items: [Item]) -> Bool {
   every item in items {
     every companion in item.companions { 0 <= companion < items.size }
   }
+}
+
+// Whether this names the first item that has a companion outside the list, and its first such one.
+pub spec fn is_first_missing(named: NoSuchCompanion, items: [Item]) -> Bool {
+  named.item < items.size
+    and (every item in items[..named.item] {
+      every companion in item.companions { 0 <= companion < items.size }
+    })
+    and any i, companion in items[named.item].companions {
+      companion == named.companion
+        and not (0 <= companion < items.size)
+        and every earlier in items[named.item].companions[..i] { 0 <= earlier < items.size }
+    }
 }

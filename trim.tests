@@ -80,9 +80,18 @@ test "a companion outside the list is refused, whatever the budget" {
   var items = items_of("...")
   outside = each(-1, 3, Int.max_value(), Int.min_value())
   items[1].companions = [0, outside]
-  expect picture(items, each(0, 30), 3) fails NoSuchCompanion { item: 1, .. }
+  expect picture(items, each(0, 30), 3) fails NoSuchCompanion { item: 1, companion: outside }
   expect "{NoSuchCompanion { item: 1, companion: 3 }}"
     == "item 1 names companion 3, which isn't in the list"
+}
+
+test "the first missing companion is the one named, whatever its item's importance" {
+  var items = items_of("..9R")
+  items[0].companions = [3]
+  items[1].companions = [2, 7, 9, -4]
+  items[2].companions = [5]
+  items[3].companions = [6]
+  expect picture(items, each(-1, 30, 40), 3) fails NoSuchCompanion { item: 1, companion: 7 }
 }
 
 test "higher priorities go first, and equal ones in the list's order" {
