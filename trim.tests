@@ -126,6 +126,29 @@ test "a gap that's no larger than its marker is kept instead" {
   expect picture(items_of(".R.R....."), 54, 15) fails Shortfall { needed: 55, missing: 1 }
 }
 
+// The gaps in the next three tests are beside companions, since context would fill any others.
+test "a gap that's exactly as large as its marker is kept, and a larger one isn't" {
+  var items = items_of(each(".........R", ".........9"))
+  items[9].companions = [0, 3]
+  expect picture(items, 70, 20) == "####.....#"
+  expect picture(items, 68, 19) == "#..#.....#"
+}
+
+test "a short gap is filled if its companions leave the total the same, but not one larger" {
+  var items = items_of("............R")
+  items[12].companions = [0, 3]
+  items[1].companions = [4]
+  expect picture(items, 90, 30) == "#####.......#"
+  expect picture(items, 88, 29) == "#..#........#"
+}
+
+test "filling a gap can leave another that's short enough to fill" {
+  var items = items_of("..............R")
+  items[14].companions = [5, 2, 0]
+  items[1] = Item { size: 5, companions: [3] }
+  expect picture(items, 80, 15) == "######........#"
+}
+
 test "an item can fit because the gap beside it is filled" {
   expect picture(items_of("R.9......"), 45, 15) == "###......"
 }

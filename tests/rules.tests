@@ -149,3 +149,17 @@ test "with one marker size and no companions, no selection does better" (
     expect best == ranked.map(at => kept[at])
   }
 }
+
+test "with no companions, every marker is smaller than the items that it replaces" (
+  entries: Entries,
+  markers: Markers,
+) {
+  items = items_of(entries).map(item => Item { ..item, companions: [] })
+  for budget in needed_for(items, markers)..items.sum(item => item.size) {
+    for piece in trim(items, budget, count => markers[count]) {
+      if piece is :omitted(span) {
+        expect markers[span.count()] < items[span.start..span.end].sum(item => item.size)
+      }
+    }
+  }
+}
