@@ -157,14 +157,21 @@ fn Plan.keep_group(edit self, wanted: [Int], room: i128?) -> Bool {
 // Returns the positions of the items that are wanted for their own sake: the required ones, and
 // then those with a priority. Each of the two runs from the highest priority to the lowest.
 fn by_importance(items: [Item]) -> List<Int> {
+  claim every at in result { 0 <= at < items.size }
+  claim every at, item in items { result.has(at) == (item.is_required or item.priority > 0) }
+  claim every i in 0..result.size {
+    every j in 0..i { goes_before(items, result[j], result[i]) }
+  }
+
   positions_where(items, item => item.is_required or item.priority > 0)
     .sorted_by(at => (not items[at].is_required, -items[at].priority))
 }
 
 fn positions_where(items: [Item], matches: fn(Item) -> Bool) -> List<Int> {
   claim every at in result { 0 <= at < items.size }
-  claim every at, item in items {
-    if matches(item) { result.has(at) }
+  claim every at, item in items { result.has(at) == matches(item) }
+  claim every i in 0..result.size {
+    every j in 0..i { result[j] < result[i] }
   }
 
   var positions = List<Int>()
@@ -173,6 +180,14 @@ fn positions_where(items: [Item], matches: fn(Item) -> Bool) -> List<Int> {
   }
 
   positions
+}
+
+spec fn goes_before(items: [Item], a: Int, b: Int) -> Bool {
+  require 0 <= a < items.size and 0 <= b < items.size
+
+  if items[a].is_required != items[b].is_required { return items[a].is_required }
+  if items[a].priority != items[b].priority { return items[a].priority > items[b].priority }
+  a < b
 }
 
 // Whether this plan is for the same list as an earlier one, and has kept all that it had.

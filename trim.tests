@@ -173,6 +173,21 @@ test "context grows evenly, starting before the most important item" {
   expect picture(items, 109, 3) == "..#####...#####.."
 }
 
+test "a required item gets context before one with any priority" {
+  items = items_of("...9......R...")
+  expect picture(items, 39, 3) == "...#.....##..."
+  expect picture(items, 49, 3) == "...#.....###.."
+  expect picture(items, 59, 3) == "..##.....###.."
+}
+
+test "required items get context by their priorities, and then in the list's order" {
+  var items = items_of("...R....R....R...")
+  items[13].priority = 1
+  expect picture(items, 62, 3) == "...#....#...###.."
+  expect picture(items, 82, 3) == "..###...#...###.."
+  expect picture(items, 92, 3) == "..###..##...###.."
+}
+
 test "the lowest priority comes before any context" {
   expect picture(items_of("...R.....1..."), 29, 3) == "...#.....#..."
 }
