@@ -62,7 +62,7 @@ Every item brings its companions, which get no context of their own. When a gap 
 It doesn't search every combination. If items have companions, or markers vary in size, there can be a rare one that would fit where `trim` reports a shortfall or passes an item over.
 
 ## What's proved
-For every list, budget and set of marker sizes, if the call returns:
+For every list, budget and set of marker sizes, the call ends without a panic, and if it succeeds:
 - Kept items and markers together never exceed the budget.
 - Every required item is kept, and no item appears without its companions.
 - The pieces run through the list in order, and the kept items plus the omitted counts equal its length. Two markers are never side by side.
@@ -73,7 +73,6 @@ For every list, budget and set of marker sizes, if the call returns:
 ## What's only tested
 - A budget of `needed` succeeds, and any smaller one fails. It's never more than the required items, their companions and their markers take.
 - The order of priorities, the widening of context and the filling of short gaps. With one marker size and no companions, the shortfall and the choice of priority items match the best of all selections, on generated lists of up to nine items.
-- The call ends, and doesn't panic. Indexes and arithmetic that aren't proved safe are checked at run time.
 
 ## Speed
 [bench/main.stet](bench/main.stet) times several shapes of list. A log of 50,000 lines takes about 10 ms, and up to 0.2 s if every line has a priority. A million lines take 0.1 to 6 s. The slow case is thousands of items that each need a large, scattered group of companions which would fit but for its markers. That took 1 to 2 s for 50,000 items, and grows with the number of those items times the group's size.

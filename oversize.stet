@@ -4,16 +4,19 @@
 // a long chain of companions would be walked again for every item in it.
 
 import ./selection { Selection }
-import ./trim { Item }
+import ./trim { Item, companions_exist }
 
 // `is_seen` is all false between searches.
-pub type Oversized { is_known: List<Bool>, is_seen: List<Bool> }
+pub type Oversized { pub readonly is_known: List<Bool>, is_seen: List<Bool> }
+  claim @is_seen.size == @is_known.size
 
 // An item on a search's path, how many of its companions are done, and the size that had been seen
 // before it. Whatever has been seen since is something that the item needs.
 type Visit { at: Size, done: Size, size_before: i128 }
 
 pub fn Oversized.new(count: Size) -> Oversized {
+  claim result.is_known.size == count
+
   Oversized { is_known: List.filled(count, false), is_seen: List.filled(count, false) }
 }
 
@@ -25,6 +28,10 @@ pub fn Oversized.has(
   start: Size,
   budget: Int,
 ) -> Bool {
+  proved require items.size == @is_known.size and items.size == selection.sizes.size
+  proved require companions_exist(items) and start < items.size
+  claim @is_known.size == old @is_known.size
+
   if @is_known[start] { return true }
 
   room = budget - selection.item_total
@@ -32,6 +39,18 @@ pub fn Oversized.has(
   var seen: List<Size> = [start], size: i128 = items[start].size
   @is_seen[start] = true
   while path.pop() is some(visit) {
+    invariant every step in path {
+      step.at < items.size
+        and step.done <= items[step.at].companions.size
+        and 0 <= step.size_before <= size
+    }
+
+    invariant every at in seen { at < items.size }
+    invariant 0 <= size <= seen.size * (1 << 56)
+
+    // Each pass sees a new item, or else gets further with those on the path.
+    decreases (@is_seen.count(is_seen => not is_seen), path.sum(step => work_left(step, items)))
+
     // Going on to twice the room settles half of a chain's walked items, and not just its first.
     next = if size <= 2 * room { items[visit.at].companions.get(visit.done) } else { none }
     companion = next else {
@@ -55,4 +74,12 @@ pub fn Oversized.has(
 
   for at in seen { @is_seen[at] = false }
   @is_known[start]
+}
+
+// A visit takes one pass for each companion that isn't done, and one more to finish.
+spec fn work_left(visit: Visit, items: [Item]) -> Int {
+  claim result >= 1
+
+  item = items.get(visit.at) else return 1
+  max(item.companions.size - visit.done, 0) + 1
 }

@@ -12,6 +12,7 @@ pub type Plan {
   pub readonly selection: Selection,
 }
   claim @selection.sizes == @items.map(item => item.size) and @finder.is_found.size == @items.size
+  claim @oversized.is_known.size == @items.size
   claim companions_exist(@items)
   claim has_companions(@items, @selection.history)
 
@@ -43,13 +44,21 @@ pub fn Plan.keep_required(edit self) {
 pub fn Plan.add_by_priority(edit self, budget: Int) -> List<Int> {
   claim @extends(old self)
   claim if old @selection.total <= budget { @selection.total <= budget }
+  claim every at in result { 0 <= at < @items.size }
 
   ranked = by_importance(@items)
 
   // Keeping an item can shrink a marker, so one that was passed over may fit on a later pass.
   loop {
+    decreases @items.size - @selection.history.size
+
     kept_count = @selection.history.size
-    for at in ranked { _ = @try_to_keep(at, budget) }
+    for at in ranked {
+      invariant @selection.history.size >= kept_count
+
+      _ = @try_to_keep(at, budget)
+    }
+
     if @selection.history.size == kept_count { break }
   }
 
@@ -59,15 +68,25 @@ pub fn Plan.add_by_priority(edit self, budget: Int) -> List<Int> {
 // Widens the context around the chosen items in rounds, by one item on each side per round. A side
 // stops at the first item that doesn't fit, so that context has no holes.
 pub fn Plan.widen_context(edit self, chosen: [Int], budget: Int) {
+  proved require every at in chosen { 0 <= at < @items.size }
   claim @extends(old self)
   claim if old @selection.total <= budget { @selection.total <= budget }
 
   // A side also stops at another chosen item, whose own context goes on from there.
   is_chosen = Set.of(chosen)
   var edges = first_edges(chosen, @items.size)
+  spec var rounds = 0
   while not edges.is_empty() {
+    invariant every edge in edges { 0 <= steps_left(edge, @items.size) <= @items.size - rounds }
+    decreases @items.size + 1 - rounds
+
+    prove 0 <= steps_left(edges[0], @items.size) <= @items.size - rounds
     var growing = List<Edge>()
     for edge in edges {
+      invariant every grown in growing {
+        0 <= steps_left(grown, @items.size) < @items.size - rounds
+      }
+
       at = edge.next
       if 0 <= at < @items.size and not is_chosen.has(at) and @try_to_keep(at, budget) {
         growing.push(Edge { ..edge, next: at + edge.step })
@@ -75,11 +94,20 @@ pub fn Plan.widen_context(edit self, chosen: [Int], budget: Int) {
     }
 
     edges = growing
+    spec rounds += 1
   }
+}
+
+// How many items a side could take before it reaches an end of the list.
+spec fn steps_left(edge: Edge, count: Int) -> Int {
+  if edge.step == 1 { count - edge.next } else { edge.next + 1 }
 }
 
 // With no item to widen around, the list's two ends are more use to a reader than a lone marker.
 fn first_edges(chosen: [Int], count: Size) -> List<Edge> {
+  proved require every at in chosen { 0 <= at < count }
+  claim every edge in result { 0 <= steps_left(edge, count) <= count }
+
   if chosen.is_empty() {
     return [Edge { next: 0, step: 1 }, Edge { next: count - 1, step: -1 }]
   }
@@ -113,6 +141,8 @@ fn Plan.fill_short_gaps(edit self, since: Size) {
 
   var next = since
   while next < @selection.history.size {
+    decreases @items.size - next
+
     at = @selection.history[next]
     if @selection.gap_up_to(at) is some(gap) { @fill_if_no_larger(gap) }
     if @selection.gap_after(at) is some(gap) { @fill_if_no_larger(gap) }

@@ -32,6 +32,10 @@ pub type Selection {
   claim every i in 0..@history.size {
     every j in 0..i { @history[i] != @history[j] }
   }
+  claim @history.size <= @sizes.size
+  claim every at in 0..=@sizes.size { @offsets[at] == @sizes[..at].sum() }
+  claim @item_total == @history.sum(at => @sizes.get(at) else 0)
+  claim 0 <= @item_total <= @history.size * (1 << 56)
   claim @total == cost_before(@gap_ends.has, @sizes, @marker_sizes, @sizes.size + 1)
 
 // Starts with every item omitted.
@@ -41,7 +45,12 @@ pub fn Selection.new(take sizes: List<Size>, take marker_sizes: List<Size>) -> S
   claim result.history.is_empty()
 
   var offsets: List<i128> = [0]
-  for at, size in sizes { offsets.push(offsets[at] + size) }
+  for at, size in sizes {
+    invariant offsets.size == at + 1 and every end in 0..=at { offsets[end] == sizes[..end].sum() }
+    invariant 0 <= offsets[at] <= at * (1 << 56)
+
+    offsets.push(offsets[at] + size)
+  }
 
   count = sizes.size
   var gap_ends = PositionSet(count + 1), gap_before = List<Size>.filled(count + 1, 0)
@@ -70,15 +79,26 @@ pub fn Selection.has(self, at: Size) -> Bool {
 
 // Returns the gap just before a kept item, if there is one.
 pub fn Selection.gap_up_to(self, at: Size) -> Span? {
+  proved require at <= @sizes.size and @gap_ends.has[at]
+  claim if result is some(gap) { gap.end <= @sizes.size }
+
   count = @gap_before[at]
   if count == 0 { none } else { Span { start: at - count, end: at } }
 }
 
 // Returns the gap just after a kept item, if there is one.
-pub fn Selection.gap_after(self, at: Size) -> Span? { @gap_up_to(@next_gap_end(at)) }
+pub fn Selection.gap_after(self, at: Size) -> Span? {
+  require at < @sizes.size
+  claim if result is some(gap) { gap.end <= @sizes.size }
+
+  @gap_up_to(@next_gap_end(at))
+}
 
 // Whether a gap's marker is smaller than the items that it replaces.
 pub fn Selection.marker_saves_room(self, gap: Span) -> Bool {
+  require gap.end <= @sizes.size
+  claim result == (@marker_sizes[gap.count()] < @sizes[gap.start..gap.end].sum())
+
   @marker_sizes[gap.count()] < @offsets[gap.end] - @offsets[gap.start]
 }
 
@@ -96,6 +116,7 @@ pub fn Selection.keep(edit self, at: Size) {
   @gap_before[at] = before
   @gap_before[end] = after
   @history.push(at)
+  proof pigeonhole_in_range(@history, kept => kept, 0, @sizes.size)
   @item_total += @sizes[at]
   @total += @sizes[at] + @marker_sizes[before] + @marker_sizes[after] - @marker_sizes[whole]
 }
@@ -122,6 +143,7 @@ fn Selection.undo_last(edit self) {
   @gap_ends.remove(at)
   @gap_before[end] = whole
   _ = @history.pop()
+  proof sum_bounds(@history, kept => @sizes.get(kept) else 0, 0, 1 << 56)
   @item_total -= @sizes[at]
   @total -= @sizes[at] + @marker_sizes[before] + @marker_sizes[after] - @marker_sizes[whole]
 }
@@ -199,6 +221,8 @@ spec fn charge(ends: [Bool], sizes: [Size], marker_sizes: [Size], at: Int) -> In
 }
 
 spec fn cost_before(ends: [Bool], sizes: [Size], marker_sizes: [Size], end: Int) -> Int {
+  claim 0 <= result <= max(end, 0) * (1 << 57)
+
   if end <= 0 { return 0 }
   cost_before(ends, sizes, marker_sizes, end - 1) + charge(ends, sizes, marker_sizes, end - 1)
 }

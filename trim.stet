@@ -2,6 +2,10 @@
 
 pub module
 
+// These cover the modules that this one imports, too.
+must not panic
+must terminate
+
 import ./plan { Plan }
 import ./selection { piece_size }
 
