@@ -68,10 +68,9 @@ For every list, budget and set of marker sizes, the call ends without a panic, a
 - The pieces run through the list in order, and the kept items plus the omitted counts equal its length. Two markers are never side by side.
 - A list that fits comes back whole.
 
-`NoSuchCompanion` is reported exactly when there's such a companion, and names the first one. A shortfall asks for more than the budget, and for no more than the whole list takes. A budget of `needed` or more succeeds, and any smaller one fails.
+`NoSuchCompanion` is reported exactly when there's such a companion, and names the first one. A shortfall asks for more than the budget, and for no more than the whole list takes, or than the required items, their companions and their markers take. A budget of `needed` or more succeeds, and any smaller one fails.
 
 ## What's only tested
-- `needed` is never more than the required items, their companions and their markers take.
 - The order of priorities, the widening of context and the filling of short gaps. With one marker size and no companions, the shortfall and the choice of priority items match the best of all selections, on generated lists of up to nine items.
 
 ## Speed

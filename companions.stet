@@ -32,6 +32,10 @@ pub fn Finder.group(
       and every at in group { all_within(items[at].companions, selection.history, group) }
   }
 
+  claim if result is some(group) {
+    every i in 0..group.size { wanted.has(group[i]) or is_named_earlier(items, group, i) }
+  }
+
   var found = List<Size>()
   add_new(edit @is_found, edit found, selection, wanted)
 
@@ -41,6 +45,8 @@ pub fn Finder.group(
     invariant every i in 0..done {
       all_within(items[found[i]].companions, selection.history, found)
     }
+
+    invariant every i in 0..found.size { wanted.has(found[i]) or is_named_earlier(items, found, i) }
 
     decreases @is_found.count(is_found => not is_found) + found.size - done
 
@@ -68,6 +74,7 @@ fn add_new(edit is_found: List<Bool>, edit found: List<Size>, selection: Selecti
   proved require marks(is_found, found) and are_new(found, selection)
   claim is_found.size == old is_found.size and marks(is_found, found) and are_new(found, selection)
   claim (old found).is_prefix_of(found) and all_within(wanted, selection.history, found)
+  claim every i in (old found).size..found.size { wanted.has(found[i]) }
   claim is_found.count(flag => not flag) + found.size
     == (old is_found).count(flag => not flag) + old found.size
 
@@ -92,4 +99,13 @@ pub spec fn are_new(group: [Size], selection: Selection) -> Bool {
 
 pub spec fn all_within(positions: [Int], kept: [Size], group: [Size]) -> Bool {
   every at in positions { at >= 0 and (kept.has(at) or group.has(at)) }
+}
+
+// Whether the item at `group[i]` is a companion of one that comes before it in the group.
+pub spec fn is_named_earlier(items: [Item], group: [Size], i: Int) -> Bool {
+  require 0 <= i < group.size
+
+  any j in 0..i {
+    group[j] < items.size and items[group[j]].companions.has(group[i])
+  }
 }

@@ -1,8 +1,9 @@
 // Decides which items to keep.
 
-import ./companions { Finder }
+import ./companions { Finder, is_named_earlier }
 import ./oversize { Oversized }
-import ./selection { Selection, total_follows_from_history }
+import ./required { just_what_must_stay, required_size, staying }
+import ./selection { Selection, total_follows_from_history, total_is_size_of }
 import ./trim { Item, Span, companions_exist }
 
 pub type Plan {
@@ -23,6 +24,7 @@ pub fn Plan.new(items: [Item], take marker_sizes: List<Size>) -> Plan {
   proved require companions_exist(items)
   require marker_sizes.size == items.size + 1 and marker_sizes[0] == 0
   claim result.items == items and result.selection.marker_sizes == old marker_sizes
+  claim result.selection.history.is_empty()
 
   selection = Selection(items.map(item => item.size), marker_sizes)
   Plan { items, finder: Finder(items.size), oversized: Oversized(items.size), selection }
@@ -30,12 +32,16 @@ pub fn Plan.new(items: [Item], take marker_sizes: List<Size>) -> Plan {
 
 // Keeps the required items and their companions, whatever they cost.
 pub fn Plan.keep_required(edit self) {
+  proved require @selection.history.is_empty()
   claim @extends(old self)
+  claim @selection.total <= required_size(@items, @selection.marker_sizes)
   claim every at, item in @items {
     if item.is_required { @selection.history.has(at) }
   }
 
   _ = @keep_group(positions_where(@items, item => item.is_required), room: none)
+  proof just_what_must_stay(@items, @selection.history)
+  proof total_is_size_of(@selection, staying(@items))
   @fill_short_gaps(since: 0)
 }
 
@@ -137,7 +143,7 @@ fn Plan.try_to_keep(edit self, at: Size, budget: Int) -> Bool {
 
 // Tries to fill the gaps on both sides of each item that was kept after the first `since`.
 fn Plan.fill_short_gaps(edit self, since: Size) {
-  claim @extends(old self)
+  claim @extends(old self) and @selection.total <= old @selection.total
 
   var next = since
   while next < @selection.history.size {
@@ -153,7 +159,7 @@ fn Plan.fill_short_gaps(edit self, since: Size) {
 // Keeps a gap's items and their companions in place of its marker, unless the total would grow.
 fn Plan.fill_if_no_larger(edit self, gap: Span) {
   require gap.end <= @items.size
-  claim @extends(old self)
+  claim @extends(old self) and @selection.total <= old @selection.total
 
   if @selection.marker_saves_room(gap) { return }
 
@@ -162,6 +168,7 @@ fn Plan.fill_if_no_larger(edit self, gap: Span) {
   positions = List.filled_by(gap.count(), offset => gap.start + offset)
   if @keep_group(positions, room: total - @selection.item_total) and @selection.total > total {
     @selection.undo_to(kept_count)
+    proof total_follows_from_history(@selection, old @selection)
   }
 }
 
@@ -172,6 +179,13 @@ fn Plan.keep_group(edit self, wanted: [Int], room: i128?) -> Bool {
   claim @extends(old self)
   claim if room is none {
     every at in wanted { @selection.history.has(at) }
+  }
+
+  claim result or @selection.total == old @selection.total
+  claim if old @selection.history.is_empty() {
+    every i, at in @selection.history {
+      wanted.has(at) or is_named_earlier(@items, @selection.history, i)
+    }
   }
 
   group = @finder.group(@items, @selection, wanted, room) else return false
@@ -227,7 +241,7 @@ pub spec fn Plan.extends(self, earlier: Plan) -> Bool {
     and earlier.selection.history.is_prefix_of(@selection.history)
 }
 
-spec fn has_companions(items: [Item], kept: [Size]) -> Bool {
+pub spec fn has_companions(items: [Item], kept: [Size]) -> Bool {
   every at in kept {
     at < items.size
       and every companion in items[at].companions { companion >= 0 and kept.has(companion) }

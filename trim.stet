@@ -7,6 +7,7 @@ must not panic
 must terminate
 
 import ./plan { Plan }
+import ./required { required_size }
 import ./selection { piece_size }
 
 // Describes one entry of the caller's list.
@@ -86,6 +87,13 @@ pub fn trim(items: [Item], budget: Int, marker_size: fn(Size) -> Size) -> List<P
     budget < short.needed <= items.sum(item => item.size) and short.missing == short.needed - budget
   }
 
+  // It asks for no more than the required items, their companions and the markers around them take.
+  spec markers = range_list(0, items.size + 1).map(count => {
+    if 0 < count <= items.size { marker_size(count) } else { 0 }
+  })
+
+  claim if fails Shortfall(short) { short.needed <= required_size(items, markers) }
+
   claim if succeeds and items.sum(item => item.size) <= budget {
     every at in 0..items.size { shows(result, at) }
   }
@@ -106,6 +114,7 @@ pub fn trim(items: [Item], budget: Int, marker_size: fn(Size) -> Size) -> List<P
     marker_sizes.push(marker_size(count))
   }
 
+  prove marker_sizes == markers
   var plan = Plan(items, marker_sizes)
   plan.keep_required()
   if plan.selection.total > budget {
