@@ -40,6 +40,16 @@ test "a marker's size can depend on its count" {
   expect trim(items, 12, count => "{count}".size) fails Shortfall { needed: 13, missing: 1 }
 }
 
+test "a marker's size is asked for at most once for each count, and never for an empty gap" {
+  var asked = List<Int>()
+  _ = trim(items_of("R..9...."), 40, count => {
+    asked.push(count)
+    3
+  })
+
+  expect asked.all(count => 1 <= count <= 8) and Set.of(asked).size == asked.size
+}
+
 test "a budget that can't hold even one marker is a shortfall" {
   expect picture(items_of("..."), 2, 3) fails Shortfall { needed: 3, missing: 1 }
   expect picture([], -5, 3) fails Shortfall { needed: 0, missing: 5 }
