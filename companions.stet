@@ -46,8 +46,6 @@ pub fn Finder.group(
       all_within(items[found[i]].companions, selection.history, found)
     }
 
-    invariant every i in 0..found.size { wanted.has(found[i]) or is_named_earlier(items, found, i) }
-
     decreases @is_found.count(is_found => not is_found) + found.size - done
 
     item = items[found[done]]

@@ -2,8 +2,8 @@
 
 import ./companions { Finder, is_named_earlier }
 import ./oversize { Oversized }
-import ./required { just_what_must_stay, required_size, staying }
-import ./selection { Selection, total_follows_from_history, total_is_size_of }
+import ./required { just_what_must_stay, required_size }
+import ./selection { Selection, total_follows_from_history }
 import ./trim { Item, Span, companions_exist }
 
 pub type Plan {
@@ -41,7 +41,6 @@ pub fn Plan.keep_required(edit self) {
 
   _ = @keep_group(positions_where(@items, item => item.is_required), room: none)
   proof just_what_must_stay(@items, @selection.history)
-  proof total_is_size_of(@selection, staying(@items))
   @fill_short_gaps(since: 0)
 }
 
@@ -89,10 +88,6 @@ pub fn Plan.widen_context(edit self, chosen: [Int], budget: Int) {
     prove 0 <= steps_left(edges[0], @items.size) <= @items.size - rounds
     var growing = List<Edge>()
     for edge in edges {
-      invariant every grown in growing {
-        0 <= steps_left(grown, @items.size) < @items.size - rounds
-      }
-
       at = edge.next
       if 0 <= at < @items.size and not is_chosen.has(at) and @try_to_keep(at, budget) {
         growing.push(Edge { ..edge, next: at + edge.step })

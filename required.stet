@@ -11,7 +11,7 @@ pub spec fn required_size(items: [Item], marker_sizes: [Size]) -> Int {
   size_of(staying(items), items.map(item => item.size), marker_sizes)
 }
 
-pub spec fn staying(items: [Item]) -> [Bool] {
+spec fn staying(items: [Item]) -> [Bool] {
   range_list(0, items.size).map(at => must_stay(items, at, items.size))
 }
 

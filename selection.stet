@@ -198,14 +198,6 @@ pub spec fn size_of(is_kept: [Bool], sizes: [Size], marker_sizes: [Size]) -> Int
   cost_before(is_kept + [true], sizes, marker_sizes, is_kept.size + 1)
 }
 
-pub proof fn total_is_size_of(selection: Selection, is_kept: [Bool]) {
-  require is_kept.size == selection.sizes.size
-  require every at in 0..is_kept.size { is_kept[at] == selection.history.has(at) }
-  claim selection.total == size_of(is_kept, selection.sizes, selection.marker_sizes)
-
-  prove selection.gap_ends.has == is_kept + [true]
-}
-
 // So undoing what was kept brings back the earlier total.
 pub proof fn total_follows_from_history(a: Selection, b: Selection) {
   require a.sizes == b.sizes and a.marker_sizes == b.marker_sizes and a.history == b.history
