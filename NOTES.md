@@ -13,4 +13,6 @@
 6. A list that fits comes back whole.
 
 ## Other rules
-- If a list has a companion that doesn't exist, that's reported whatever the budget is, and the first such companion is the one named.
+- If a list has a companion that doesn't exist, that's reported whatever the budget is, and the first such companion is the one named, going by the list's order and then by that item's `companions`.
+- A side of an item's context also stops at another item that's kept for its own sake, whose own context goes on from there.
+- Short gaps are tried in the order that the items beside them were added, with the gap before an item first. That can decide which is filled when their items have companions.

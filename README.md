@@ -62,16 +62,30 @@ Every item brings its companions, which get no context of their own. When a gap 
 It doesn't search every combination. If items have companions, or markers vary in size, there can be a rare one that would fit where `trim` reports a shortfall or passes an item over.
 
 ## What's proved
-For every list, budget and set of marker sizes, the call ends without a panic, and if it succeeds:
+For every list, budget and set of marker sizes, the call ends without a panic.
+
+If it succeeds:
 - Kept items and markers together never exceed the budget.
 - Every required item is kept, and no item appears without its companions.
 - The pieces run through the list in order, and the kept items plus the omitted counts equal its length. Two markers are never side by side.
 - A list that fits comes back whole.
 
-`NoSuchCompanion` is reported exactly when there's such a companion, and names the first one. A shortfall asks for more than the budget, and for no more than the whole list takes, or than the required items, their companions and their markers take. A budget of `needed` or more succeeds, and any smaller one fails.
+If it fails:
+- `NoSuchCompanion` is reported exactly when there's such a companion, and names the first one.
+- After a shortfall, a budget of `needed` or more succeeds, and any smaller one fails. `missing` is `needed` less the budget.
+- `needed` is no more than the whole list takes, and no more than the required items, their companions and their markers take. So with valid companions, the call succeeds whenever either of those fits.
+
+Two parts of how it chooses are proved too. The items are ranked with the required ones first, then by priority, and then in the list's order. And once an item is in, no later item or context pushes it out.
+
+### Where the proofs stop
+- They take `marker_size` to return, and to give the same size for the same count. They don't cover running out of memory, or how long a call takes.
+- They assume the claims of Stet's own libraries, a few of which, such as one about sorting, aren't proved.
+- `stet add` says that the package has 5 loops that may not terminate, because it doesn't run the proofs. `stet prove deps` does, and a program that has `must terminate` and `must not panic` can call `trim`.
 
 ## What's only tested
-- The order of priorities, the widening of context and the filling of short gaps. With one marker size and no companions, the shortfall and the choice of priority items match the best of all selections, on generated lists of up to nine items.
+- **Which other items get in:** that they take their turns in the ranked order, that one is only passed over if it doesn't fit, how context widens, and that short gaps are filled. The proofs would allow a result with just the required items and their companions. [tests/model.tests](tests/model.tests) compares the choice with a plain version of "How it chooses", on generated lists of up to 200 items.
+- **That no selection does better,** with one marker size and no companions. The shortfall and the choice of priority items match the best of all selections, on generated lists of up to nine items.
+- The failures' messages, and that `marker_size` is only asked once for each count from 1 to the list's length.
 
 ## Speed
 [bench/main.stet](bench/main.stet) times several shapes of list. A log of 50,000 lines takes about 10 ms, and up to 0.2 s if every line has a priority. A million lines take 0.1 to 6 s. The slow case is thousands of items that each need a large, scattered group of companions which would fit but for its markers. That took 1 to 2 s for 50,000 items, and grows with the number of those items times the group's size.
