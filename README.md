@@ -75,7 +75,7 @@ If it fails:
 - After a shortfall, a budget of `needed` or more succeeds, and any smaller one fails. `missing` is `needed` less the budget.
 - `needed` is no more than the whole list takes, and no more than the required items, their companions and their markers take. So with valid companions, the call succeeds whenever either of those fits.
 
-Two parts of how it chooses are proved too. The items are ranked with the required ones first, then by priority, and then in the list's order. And once an item is in, no later item or context pushes it out.
+Two steps of how it chooses are proved by themselves. The ranking has the required items first, and goes by priority and then by the list's order. And trying an item, or widening the context, never pushes out one that's already in.
 
 ### Where the proofs stop
 - They take `marker_size` to return, and to give the same size for the same count. They don't cover running out of memory, or how long a call takes.
