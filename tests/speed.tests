@@ -1,6 +1,7 @@
 // Long lists whose companions are scattered, which have to be trimmed within a test's time limit.
 
-import trim { Item, Piece, Span, trim }
+import random
+import trim { Item, Piece, Shortfall, Span, trim }
 
 // Two jobs write to a log in turns, and each line needs the line before it from the same job. The
 // first job's lines take 30, and the second's take each of `other_sizes` in rotation.
@@ -32,4 +33,66 @@ test "a job is kept as far as it fits with its markers, when the latest lines ma
   var items = two_jobs(50_000, each<List<Size>>([30], [20, 5]))
   for at in 0..items.size by 2 { items[at].priority = at + 1 }
   expect trim(items, 10_000 * (30 + 12), _ => 12) == first_job_only(10_000, 50_000)
+}
+
+type Ranking = latest_first | earliest_first | scattered | one_job | one_job_required
+
+// Several jobs write to a log in any order. A line needs one of the last few from its own job, and
+// in some logs its step's heading too.
+fn random_log(edit rng: random.Rng, count: Size, ranking: Ranking, shortest: Size) -> List<Item> {
+  var jobs = List.filled(rng.between(2, 8), List<Int>()), items = List<Item>()
+  reach = rng.between(1, 3)
+  has_headings = rng.below(2) == 0
+  longest = shortest + rng.between(20, 80)
+  for at in 0..count {
+    job = rng.below(jobs.size)
+    var item = Item { size: rng.between(shortest, longest) }
+    if has_headings { item.companions.push(at - at % 1_000) }
+    if rng.choice(jobs[job].last_items(reach)) is some(earlier) { item.companions.push(earlier) }
+    match ranking {
+      :latest_first => item.priority = at + 1
+      :earliest_first => item.priority = count - at
+      :scattered => item.priority = rng.between(1, 1_000)
+      :one_job => if job == 0 { item.priority = at + 1 }
+      :one_job_required => item.is_required = job == 0
+    }
+
+    jobs[job].push(at)
+    items.push(item)
+  }
+
+  items
+}
+
+// Whether each item is kept, with a true at each end, so that the item at `at` is at `at + 1`.
+fn padded_selection(pieces: [Piece]) -> List<Bool> {
+  var is_kept: List<Bool> = [true]
+  for piece in pieces { is_kept.grow_by(piece.span().count(), piece is :kept(_)) }
+  is_kept + [true]
+}
+
+test "any long log of several jobs is trimmed in time, and not by giving up early" (seed: u64) {
+  var rng = random.new(seed)
+  marker = 15
+  shortest = if rng.below(2) == 0 { 1 } else { marker + 1 }
+  items = random_log(edit rng, 20_000, Ranking.all[rng.below(Ranking.all.size)], shortest)
+  budget = items.sum(item => item.size) * rng.between(1, 9) / 10
+  pieces = trim(items, budget, _ => marker) catch Shortfall(_) { return }
+
+  // A gap that's smaller than its marker can make room after an item has had its turn.
+  if shortest <= marker { return }
+
+  // No item with a priority is left out although it has its companions, and would fit.
+  is_kept = padded_selection(pieces)
+  room = budget - pieces.sum(piece => match piece {
+    :kept(span) => items[span.start..span.end].sum(item => item.size)
+    :omitted(_) => marker
+  })
+
+  for at, item in items {
+    if is_kept[at + 1] or item.priority == 0 { continue }
+    if item.companions.any(companion => not is_kept[companion + 1]) { continue }
+    new_markers = [at, at + 2].count(beside => not is_kept[beside]) - 1
+    expect item.size + new_markers * marker > room
+  }
 }
