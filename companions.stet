@@ -4,8 +4,15 @@ import ./selection { Selection }
 import ./trim { Item, companions_exist }
 
 // `is_found` is reused from one search to the next, so that each only pays for what it finds.
-pub type Finder { pub readonly is_found: List<Bool> }
+pub type Finder {
+  pub readonly is_found: List<Bool>,
+  // How many items the latest search found, even if it gave up.
+  pub readonly last_count: Size = 0,
+}
   claim every is_found in @is_found { not is_found }
+
+// The most that a group's sizes may add up to, and the most items that it may have.
+pub data Limit { size: i128, count: Int }
 
 pub fn Finder.new(count: Size) -> Finder {
   claim result.is_found.size == count
@@ -14,18 +21,18 @@ pub fn Finder.new(count: Size) -> Finder {
 }
 
 // Returns the omitted items among `wanted`, their companions, those items' companions and so on,
-// once each. If there's a `room`, it stops and returns none when their sizes add up to more.
+// once each. If there's a limit, it stops and returns none when they're over it.
 pub fn Finder.group(
   edit self,
   items: [Item],
   selection: Selection,
   wanted: [Int],
-  room: i128?,
+  limit: Limit?,
 ) -> List<Size>? {
   proved require items.size == @is_found.size and items.size == selection.sizes.size
   proved require companions_exist(items) and every at in wanted { 0 <= at < items.size }
   claim @is_found.size == old @is_found.size
-  claim room is not none or result is not none
+  claim limit is not none or result is not none
   claim if result is some(group) {
     are_new(group, selection)
       and all_within(wanted, selection.history, group)
@@ -50,7 +57,7 @@ pub fn Finder.group(
 
     item = items[found[done]]
     size += item.size
-    if room is some(limit) and size > limit { break }
+    if limit is some(most) and (size > most.size or found.size > most.count) { break }
     add_new(edit @is_found, edit found, selection, item.companions)
     done += 1
   }
@@ -63,6 +70,7 @@ pub fn Finder.group(
     @is_found[at] = false
   }
 
+  @last_count = found.size
   if done == found.size { found } else { none }
 }
 
@@ -81,6 +89,21 @@ fn add_new(edit is_found: List<Bool>, edit found: List<Size>, selection: Selecti
     is_found[at] = true
     found.push(at)
   }
+}
+
+// Takes what `Finder.group` found for one item, and returns the chain of companions that leads from
+// that item to the last one found, which is the furthest from it.
+pub fn longest_chain(items: [Item], group: [Size]) -> List<Size> {
+  proved require every at in group { at < items.size }
+  claim every at in result { at < items.size }
+
+  var chain = List<Size>()
+  for at in reverse group {
+    if chain.last() is some(next) and not items[at].companions.has(next) { continue }
+    chain.push(at)
+  }
+
+  chain.reversed()
 }
 
 spec fn marks(is_found: [Bool], found: [Size]) -> Bool {

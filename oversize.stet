@@ -1,7 +1,8 @@
 // Finds out whether an item and its companions are too large for the budget, even without markers.
 //
 // It remembers each item that it finds to be so, since keeping others can't change that. Otherwise
-// a long chain of companions would be walked again for every item in it.
+// a long chain of companions would be walked again for every item in it. It can also be told of
+// an item that's too large with its markers, and then takes all that need it to be too large.
 
 import ./selection { Selection }
 import ./trim { Item, companions_exist }
@@ -18,6 +19,13 @@ pub fn Oversized.new(count: Size) -> Oversized {
   claim result.is_known.size == count
 
   Oversized { is_known: List.filled(count, false), is_seen: List.filled(count, false) }
+}
+
+pub fn Oversized.add(edit self, at: Size) {
+  require at < @is_known.size
+  claim @is_known.size == old @is_known.size
+
+  @is_known[at] = true
 }
 
 // `start` is an omitted item. What's kept must stay kept, and the budget the same, on later calls.
@@ -59,12 +67,13 @@ pub fn Oversized.has(
     }
 
     path.push(Visit { ..visit, done: visit.done + 1 })
+    if selection.has(companion) { continue }
     if @is_known[companion] {
       for earlier in path { @is_known[earlier.at] = true }
       break
     }
 
-    if not @is_seen[companion] and not selection.has(companion) {
+    if not @is_seen[companion] {
       path.push(Visit { at: companion, done: 0, size_before: size })
       @is_seen[companion] = true
       seen.push(companion)

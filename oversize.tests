@@ -33,3 +33,12 @@ test "what it remembers never changes an answer" (entries: [Entry; 6], starts: L
     }
   }
 }
+
+test "an item that it's told of rules out those that need it, unless it's been kept after all" {
+  items = [Item { size: 1 }, Item { size: 1, companions: [0] }, Item { size: 1, companions: [1] }]
+  var oversized = Oversized(3), selection = Selection([1, 1, 1], [0, 0, 0, 0])
+  oversized.add(0)
+  is_kept = each(false, true)
+  if is_kept { selection.keep(0) }
+  expect oversized.has(items, selection, 2, 100) == not is_kept
+}

@@ -1,6 +1,7 @@
 // Decides which items to keep.
 
-import ./companions { Finder, is_named_earlier }
+import ./allowance { Allowance, small_group }
+import ./companions { Finder, Limit, is_named_earlier, longest_chain }
 import ./oversize { Oversized }
 import ./required { just_what_must_stay, required_size }
 import ./selection { Selection, total_follows_from_history }
@@ -11,6 +12,9 @@ pub type Plan {
   finder: Finder,
   oversized: Oversized,
   pub readonly selection: Selection,
+  // For items that turn out not to fit, and for gaps that turn out not to be worth filling.
+  item_allowance: Allowance = Allowance(),
+  gap_allowance: Allowance = Allowance(),
 }
   claim @selection.sizes == @items.map(item => item.size) and @finder.is_found.size == @items.size
   claim @oversized.is_known.size == @items.size
@@ -39,7 +43,7 @@ pub fn Plan.keep_required(edit self) {
     if item.is_required { @selection.history.has(at) }
   }
 
-  _ = @keep_group(positions_where(@items, item => item.is_required), room: none)
+  _ = @keep_group(positions_where(@items, item => item.is_required), limit: none)
   proof just_what_must_stay(@items, @selection.history)
   @fill_short_gaps(since: 0)
 }
@@ -126,14 +130,57 @@ fn Plan.try_to_keep(edit self, at: Size, budget: Int) -> Bool {
   if @oversized.has(@items, @selection, at, budget) { return false }
 
   kept_count = @selection.history.size
-  _ = @keep_group([at], room: none)
-
-  // This comes before the test, since an item may only fit once a marker beside it is gone.
-  @fill_short_gaps(since: kept_count)
+  @keep_and_fill(at)
   if @selection.total <= budget { return true }
+
+  wasted = @selection.history.size - kept_count
   @selection.undo_to(kept_count)
+  if wasted > small_group {
+    @item_allowance.spend(wasted)
+    if @item_allowance.is_used_up() { @rule_out(at, budget) }
+  }
+
   proof total_follows_from_history(@selection, old @selection)
   false
+}
+
+// Gives up on an item that didn't fit, and so on all that need it. It does the same for the items
+// that are 1, 2, 4 and more links down its chain until one fits, so that a few tries settle a
+// chain.
+fn Plan.rule_out(edit self, at: Size, budget: Int) {
+  require at < @items.size
+  claim @extends(old self) and @selection.history == old @selection.history
+
+  @oversized.add(at)
+  group = @finder.group(@items, @selection, [at], limit: none) else panic("there's no limit")
+  chain = longest_chain(@items, group)
+  var links = 1
+  while links < chain.size and not @would_fit(chain[links], budget) {
+    @oversized.add(chain[links])
+    links *= 2
+  }
+}
+
+fn Plan.would_fit(edit self, at: Size, budget: Int) -> Bool {
+  require at < @items.size
+  claim @extends(old self) and @selection.history == old @selection.history
+
+  kept_count = @selection.history.size
+  @keep_and_fill(at)
+  fits = @selection.total <= budget
+  @selection.undo_to(kept_count)
+  fits
+}
+
+// Keeps an item and its companions, whatever they cost. It fills the gaps beside them at once,
+// since an item may only fit when a marker beside it is gone.
+fn Plan.keep_and_fill(edit self, at: Size) {
+  require at < @items.size
+  claim @extends(old self)
+
+  kept_count = @selection.history.size
+  _ = @keep_group([at], limit: none)
+  @fill_short_gaps(since: kept_count)
 }
 
 // Tries to fill the gaps on both sides of each item that was kept after the first `since`.
@@ -152,6 +199,7 @@ fn Plan.fill_short_gaps(edit self, since: Size) {
 }
 
 // Keeps a gap's items and their companions in place of its marker, unless the total would grow.
+// While the allowance is used up, it also leaves a gap that needs more than a few companions.
 fn Plan.fill_if_no_larger(edit self, gap: Span) {
   require gap.end <= @items.size
   claim @extends(old self) and @selection.total <= old @selection.total
@@ -161,18 +209,27 @@ fn Plan.fill_if_no_larger(edit self, gap: Span) {
   kept_count = @selection.history.size
   total = @selection.total
   positions = List.filled_by(gap.count(), offset => gap.start + offset)
-  if @keep_group(positions, room: total - @selection.item_total) and @selection.total > total {
+  limit = Limit {
+    size: total - @selection.item_total,
+    count: if @gap_allowance.is_used_up() { gap.count() + small_group } else { @items.size },
+  }
+
+  is_filled = @keep_group(positions, limit) and @selection.total <= total
+  if not is_filled {
     @selection.undo_to(kept_count)
     proof total_follows_from_history(@selection, old @selection)
+    @gap_allowance.spend(@finder.last_count)
   }
+
+  @gap_allowance.recover()
 }
 
-// Keeps the wanted items and their companions. If those that are new wouldn't fit in `room` even
-// without markers, it keeps none of them and returns false.
-fn Plan.keep_group(edit self, wanted: [Int], room: i128?) -> Bool {
+// Keeps the wanted items and their companions. If those that are new are over the limit, it keeps
+// none of them and returns false.
+fn Plan.keep_group(edit self, wanted: [Int], limit: Limit?) -> Bool {
   proved require every at in wanted { 0 <= at < @items.size }
   claim @extends(old self)
-  claim if room is none {
+  claim if limit is none {
     every at in wanted { @selection.history.has(at) }
   }
 
@@ -183,7 +240,7 @@ fn Plan.keep_group(edit self, wanted: [Int], room: i128?) -> Bool {
     }
   }
 
-  group = @finder.group(@items, @selection, wanted, room) else return false
+  group = @finder.group(@items, @selection, wanted, limit) else return false
   for i, at in group {
     invariant @selection.history == old @selection.history + group[..i]
 

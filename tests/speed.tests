@@ -35,6 +35,17 @@ test "a job is kept as far as it fits with its markers, when the latest lines ma
   expect trim(items, 10_000 * (30 + 12), _ => 12) == first_job_only(10_000, 50_000)
 }
 
+// Its first line is so long that it only pays to keep the second job after 5,000 lines. By then,
+// the gaps that were refused have used up their allowance.
+test "a long chain of short gaps is still filled once that makes the total smaller" {
+  var items = two_jobs(20_000, [10])
+  for at in 0..items.size by 2 { items[at].is_required = true }
+  items[1].size = 10_000
+  items[19_999].size = 1_000_000
+  expect trim(items, 10_000 * 30 + 10_000 + 9_998 * 10 + 12, _ => 12)
+    == [:kept(Span { start: 0, end: 19_999 }), :omitted(Span { start: 19_999, end: 20_000 })]
+}
+
 type Ranking = latest_first | earliest_first | scattered | one_job | one_job_required
 
 // Several jobs write to a log in any order. A line needs one of the last few from its own job, and

@@ -1,0 +1,52 @@
+// These start with an allowance used up, so that the shortcuts are taken on short lists too.
+
+import random
+import ./trim { Piece }
+
+fn plan_for(items: [Item], marker: Size) -> Plan {
+  Plan(items, List.filled_by(items.size + 1, count => if count == 0 { 0 } else { marker }))
+}
+
+fn Plan.finish(take self, budget: Int) -> List<Piece> {
+  @keep_required()
+  @widen_context(@add_by_priority(budget), budget)
+  @selection.pieces()
+}
+
+// Keeping more then never makes the total smaller, so what needs an item that doesn't fit can't
+// fit.
+test "if no item is smaller than a marker, ruling items out changes nothing" (seed: u64) {
+  var rng = random.new(seed)
+  marker = rng.between(0, 6)
+  reach = rng.between(2, 6)
+  is_latest_first = rng.below(2) == 0
+  items = List.filled_by(200, at => Item {
+    size: marker + rng.between(0, 6),
+    priority: if is_latest_first { at } else { rng.below(4) },
+    companions: List.filled_by(
+      if rng.below(8) == 0 { 2 } else { 1 },
+      _ => (at - rng.between(reach - 1, reach) + if rng.below(50) == 0 { 9 } else { 0 }).clamp(
+        0,
+        199,
+      ),
+    ),
+  })
+
+  budget = rng.between(marker, marker + items.sum(item => item.size))
+  hurried = Plan { ..plan_for(items, marker), item_allowance: Allowance(0) }
+  expect hurried.finish(budget) == plan_for(items, marker).finish(budget)
+}
+
+// Each gap has one item of size 0, which needs the one in the next gap.
+test "with no allowance, a gap is filled if it needs 16 companions, but not if it needs 17" {
+  companion_count = each(16, 17)
+  count = 2 * (companion_count + 1)
+  items = List.filled_by(count, at => {
+    if at % 2 == 1 { return Item { size: 10, is_required: true } }
+    Item { size: 0, companions: [(at + 2) % count] }
+  })
+
+  var plan = Plan { ..plan_for(items, 3), gap_allowance: Allowance(-10_000) }
+  plan.keep_required()
+  expect plan.selection.has(0) == (companion_count == 16)
+}
