@@ -2,7 +2,7 @@
 
 import trim { Item, trim }
 
-type Shape = build_log | all_ranked | many_required | pairs | chain | ring
+type Shape = build_log | all_ranked | many_required | pairs | chain | ring | two_jobs
 
 fn item_at(shape: Shape, at: Size, count: Size) -> Item {
   size = 10 + at * 7919 % 100
@@ -18,6 +18,7 @@ fn item_at(shape: Shape, at: Size, count: Size) -> Item {
     :pairs => Item { size, priority: scattered, companions: [count - 1 - at] }
     :chain => Item { size, priority: at + 1, companions: [max(at - 1, 0)] }
     :ring => Item { size, priority: scattered, companions: [(at + 1) % count] }
+    :two_jobs => Item { size: 5 + size % 20, priority: at + 1, companions: [max(at - 2, at % 2)] }
   }
 }
 
