@@ -61,7 +61,7 @@ Every item brings its companions, which get no context of their own. When a gap 
 
 It doesn't search every combination. If items have companions, or markers vary in size, there can be one that would fit where `trim` reports a shortfall, or passes an item over and shows context instead. That's rare, but the difference can be large if the items in many short gaps share a companion that isn't kept. Mark such a companion as required.
 
-Trying long chains of companions one item at a time would take too long. So once a call has tried and refused about a million items' worth of them, it takes two shortcuts. An item that needs one that didn't fit is passed over for good, and a short gap that needs more than 16 companions may be left unfilled. These only change the result where keeping more would have cost less.
+Trying long chains of companions one item at a time would take too long. So once a call has tried and refused about a million items' worth of them, it takes two shortcuts. An item that needs one that didn't fit is passed over for good, and a short gap that needs more than 16 companions may be left unfilled. These only change the result where keeping more would have taken no more room.
 
 ## What's proved
 For every list, budget and set of marker sizes, the call ends without a panic.
@@ -86,11 +86,11 @@ Two steps of how it chooses are proved by themselves. The ranking has the requir
 
 ## What's only tested
 - **Which other items get in:** that they take their turns in the ranked order, that one is only passed over if it doesn't fit, how context widens, and that short gaps are filled. The proofs would allow a result with just the required items and their companions. [tests/model.tests](tests/model.tests) compares the choice with a plain version of "How it chooses", on generated lists of up to 200 items.
-- **The shortcuts:** that they change nothing if no item is smaller than the marker, and that generated logs of 20,000 lines from several jobs are trimmed within a test's time limit.
+- **The shortcuts:** that the first changes nothing with one marker size and no item smaller than that, and that generated logs of 20,000 lines from several jobs are trimmed within a test's time limit.
 - **That no selection does better,** with one marker size and no companions. The shortfall and the choice of priority items match the best of all selections, on generated lists of up to nine items.
 - The failures' messages, and that `marker_size` is only asked once for each count from 1 to the list's length.
 
 ## Speed
 [bench/main.stet](bench/main.stet) times several shapes of list. A log of 50,000 lines takes about 10 ms, and up to 0.2 s if every line has a priority. A million lines take 0.1 to 6 s. If several jobs share the log, and each line needs an earlier one from its own job, 50,000 lines take up to 2 s and a million take 25 s.
 
-The slow case is thousands of items that each need the same large, scattered group of companions, with a budget that holds the group but not one of them as well. That took 9 s for 20,000 items, and grows with the number of those items times the group's size.
+The slowest case known is thousands of items that each need the same large, scattered group of companions, with a budget that holds the group but not one of them as well. That took 9 s for 20,000 items, and grows with the number of those items times the group's size.
