@@ -57,6 +57,8 @@ A list that fits comes back whole. Otherwise it keeps:
 2. **The items that have a priority,** from the highest down, with ties in the list's order. One that doesn't fit is passed over, and tried again after the others.
 3. **Context** around the items from 1 and 2, in rounds of one item before and one after each, starting with the required ones and then by priority. A side stops at the first item that doesn't fit. If 1 and 2 kept nothing, it grows inward from the list's start and end.
 
+An item that doesn't fit is passed over without a report, so mark it as required if you'd rather have a shortfall. Priority 0 means "only as context": if every item has a priority, the list's first items take the room, and an error gets no context.
+
 Every item brings its companions, which get no context of their own. When a gap beside a newly kept item is no larger than its marker, the gap's items are kept instead, unless their companions would make the total larger.
 
 It doesn't search every combination. If items have companions, or markers vary in size, there can be one that would fit where `trim` reports a shortfall, or passes an item over and shows context instead. That's rare, but the difference can be large if the items in many short gaps share a companion that isn't kept. Mark such a companion as required.
