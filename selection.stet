@@ -1,13 +1,16 @@
-// Tracks which items are kept, and what they and the markers between them add up to.
+// Tracks which items are kept and at what sizes, and what they and the markers between them add up
+// to.
 
 part proofs/selection
 
 import ./position_set { PositionSet }
-import ./trim { Piece, Span, covers_in_order, shows }
+import ./trim { Cut, Piece, Span, covers_in_order, shows }
 
 // Totals are i128s, because a list's sizes can add up to more than an Int holds.
 pub type Selection {
   pub readonly sizes: List<Size>,
+  // The same as `sizes`, except for the kept items that are cut.
+  pub readonly allowed: List<Size>,
   // The total size of the items before each position.
   offsets: List<i128>,
   // Indexed by the number of omitted items. A gap of none has no marker, so the first is 0.
@@ -34,9 +37,13 @@ pub type Selection {
   }
   claim @history.size <= @sizes.size
   claim every at in 0..=@sizes.size { @offsets[at] == @sizes[..at].sum() }
-  claim @item_total == @history.sum(at => @sizes.get(at) else 0)
+  claim @allowed.size == @sizes.size
+  claim every at in 0..@sizes.size {
+    @allowed[at] <= @sizes[at] and (@gap_ends.has[at] or @allowed[at] == @sizes[at])
+  }
+  claim @item_total == @history.sum(at => @allowed.get(at) else 0)
   claim 0 <= @item_total <= @history.size * (1 << 56)
-  claim @total == cost_before(@gap_ends.has, @sizes, @marker_sizes, @sizes.size + 1)
+  claim @total == cost_before(@gap_ends.has, @allowed, @marker_sizes, @sizes.size + 1)
 
 // Starts with every item omitted.
 pub fn Selection.new(take sizes: List<Size>, take marker_sizes: List<Size>) -> Selection {
@@ -60,6 +67,7 @@ pub fn Selection.new(take sizes: List<Size>, take marker_sizes: List<Size>) -> S
   proof nothing_kept(gap_ends.has, sizes, marker_sizes)
   Selection {
     sizes,
+    allowed: sizes,
     offsets,
     marker_sizes,
     gap_ends,
@@ -75,6 +83,12 @@ pub fn Selection.has(self, at: Size) -> Bool {
   claim result == @history.has(at)
 
   @gap_ends.has[at]
+}
+
+pub fn Selection.is_cut(self, at: Size) -> Bool {
+  require at < @sizes.size
+
+  @allowed[at] < @sizes[at]
 }
 
 // Returns the gap just before a kept item, if there is one.
@@ -102,13 +116,13 @@ pub fn Selection.marker_saves_room(self, gap: Span) -> Bool {
   @marker_sizes[gap.count()] < @offsets[gap.end] - @offsets[gap.start]
 }
 
-// Keeps an omitted item, which splits its gap in two.
+// Keeps an omitted item whole, which splits its gap in two.
 pub fn Selection.keep(edit self, at: Size) {
   require at < @sizes.size and not @has(at)
   claim @history == old @history + [at]
 
   end = @next_gap_end(at)
-  proof split_gap(@gap_ends.has, @sizes, @marker_sizes, at, end)
+  proof split_gap(@gap_ends.has, @allowed, @marker_sizes, at, end)
   whole = @gap_before[end]
   after = end - at - 1
   before = whole - after - 1
@@ -119,6 +133,18 @@ pub fn Selection.keep(edit self, at: Size) {
   proof pigeonhole_in_range(@history, kept => kept, 0, @sizes.size)
   @item_total += @sizes[at]
   @total += @sizes[at] + @marker_sizes[before] + @marker_sizes[after] - @marker_sizes[whole]
+}
+
+// Changes how much a kept item takes.
+pub fn Selection.allow(edit self, at: Size, size: Size) {
+  require at < @sizes.size and @has(at) and size <= @sizes[at]
+  claim @allowed == (old @allowed).with_item_at(at, size)
+  claim @total == old @total + size - old @allowed[at]
+
+  change = size - @allowed[at]
+  @allowed[at] = size
+  @item_total += change
+  @total += change
 }
 
 // Omits the items that were kept most recently, until only `count` are left.
@@ -133,9 +159,10 @@ fn Selection.undo_last(edit self) {
   claim @history == (old @history)[..old @history.size - 1]
 
   at = @history[@history.size - 1]
+  @allow(at, @sizes[at])
   end = @next_gap_end(at)
   spec omitted = @gap_ends.has.with_item_at(at, false)
-  proof split_gap(omitted, @sizes, @marker_sizes, at, end)
+  proof split_gap(omitted, @allowed, @marker_sizes, at, end)
   prove omitted.with_item_at(at, true) == @gap_ends.has
   before = @gap_before[at]
   after = @gap_before[end]
@@ -143,7 +170,7 @@ fn Selection.undo_last(edit self) {
   @gap_ends.remove(at)
   @gap_before[end] = whole
   _ = @history.pop()
-  proof sum_bounds(@history, kept => @sizes.get(kept) else 0, 0, 1 << 56)
+  proof sum_bounds(@history, kept => @allowed.get(kept) else 0, 0, 1 << 56)
   @item_total -= @sizes[at]
   @total -= @sizes[at] + @marker_sizes[before] + @marker_sizes[after] - @marker_sizes[whole]
 }
@@ -156,7 +183,7 @@ fn Selection.next_gap_end(self, at: Size) -> Size {
   @gap_ends.first_from(at + 1) else panic("the list's end is always a gap's end")
 }
 
-// Returns the kept stretches and the gaps, in order.
+// Returns the kept stretches, the cut items and the gaps, in order.
 pub fn Selection.pieces(self) -> List<Piece> {
   claim covers_in_order(result, @sizes.size)
   claim every at in 0..@sizes.size { shows(result, at) == @history.has(at) }
@@ -171,15 +198,24 @@ pub fn Selection.pieces(self) -> List<Piece> {
     invariant if start > 0 { (pieces[pieces.size - 1] is :kept(_)) == ends[start - 1] }
     invariant every at in 0..count { shows(pieces, at) == (at < start and ends[at]) }
     invariant pieces.sum(piece => piece_size(piece, @sizes, @marker_sizes))
-      == cost_before(ends, @sizes, @marker_sizes, start)
+      == cost_before(ends, @allowed, @marker_sizes, start)
         + @marker_sizes[omitted_before(ends, start)]
 
     is_kept = @has(start)
+    is_cut = @is_cut(start)
     var end = start + 1
-    while end < count and @has(end) == is_kept { end += 1 }
-    proof run_cost(ends, @sizes, @marker_sizes, start, end)
+    while not is_cut and end < count and @has(end) == is_kept and not @is_cut(end) { end += 1 }
+    proof run_cost(ends, @allowed, @marker_sizes, start, end)
     span = Span { start, end }
-    pieces.push(if is_kept { :kept(span) } else { :omitted(span) })
+    pieces.push(
+      if is_cut {
+        :cut(Cut { at: start, size: @allowed[start] })
+      } else if is_kept {
+        :kept(span)
+      } else {
+        :omitted(span)
+      }
+    )
     start = end
   }
 
@@ -189,6 +225,7 @@ pub fn Selection.pieces(self) -> List<Piece> {
 pub spec fn piece_size(piece: Piece, sizes: [Size], marker_sizes: [Size]) -> Int {
   match piece {
     :kept(span) => if span.end <= sizes.size { sizes[span.start..span.end].sum() } else { 0 }
+    :cut(cut) => cut.size
     :omitted(span) => marker_sizes.get(span.end - span.start) else 0
   }
 }
@@ -201,6 +238,7 @@ pub spec fn size_of(is_kept: [Bool], sizes: [Size], marker_sizes: [Size]) -> Int
 // So undoing what was kept brings back the earlier total.
 pub proof fn total_follows_from_history(a: Selection, b: Selection) {
   require a.sizes == b.sizes and a.marker_sizes == b.marker_sizes and a.history == b.history
+  require a.allowed == b.allowed
   claim a.total == b.total
 }
 

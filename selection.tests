@@ -22,14 +22,36 @@ test "keeping an item splits its gap, and undoing that joins it again" {
   expect selection.total == 32 + 2 + 128 and selection.item_total == 2
 }
 
+test "a cut item is a piece of its own, until it's allowed its full size" {
+  var selection = five_items()
+  for at in 1..5 { selection.keep(at) }
+  selection.allow(2, 3)
+  selection.allow(3, 5)
+  expect selection.total == 32 + 2 + 3 + 5 + 16
+  expect selection.pieces() == [
+    :omitted(Span { start: 0, end: 1 }),
+    :kept(Span { start: 1, end: 2 }),
+    :cut(Cut { at: 2, size: 3 }),
+    :cut(Cut { at: 3, size: 5 }),
+    :kept(Span { start: 4, end: 5 }),
+  ]
+
+  expect selection.pieces()[2].span() == Span { start: 2, end: 3 }
+  selection.allow(2, 4)
+  expect selection.pieces()[1] == :kept(Span { start: 1, end: 3 })
+}
+
 type Position = Int where 0 <= it < 5
-type Step = keep(Position) | undo_to(Position)
+type Step = keep(Position) | allow(Position, Position) | undo_to(Position)
 
 test "the running totals match a recount of the pieces" (steps: List<Step>) {
   var selection = five_items()
   for step in steps {
     match step {
       :keep(at) => if not selection.has(at) { selection.keep(at) }
+      :allow(at, size) => if selection.has(at) {
+        selection.allow(at, min(size, selection.sizes[at]))
+      }
       :undo_to(count) => selection.undo_to(count)
     }
 
@@ -37,6 +59,7 @@ test "the running totals match a recount of the pieces" (steps: List<Step>) {
     for piece in selection.pieces() {
       match piece {
         :kept(span) => items += selection.sizes[span.start..span.end].sum()
+        :cut(cut) => items += cut.size
         :omitted(span) => markers += selection.marker_sizes[span.count()]
       }
     }

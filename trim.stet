@@ -28,12 +28,16 @@ pub data Span { start: Size, end: Size } where start < end
 
 pub fn Span.count(self) -> Size { @end - @start }
 
-// A stretch of items to show, or a gap to show one marker for.
-pub type Piece = kept(Span) | omitted(Span)
+// The item at position `at`, which the caller has to cut to no more than `size`.
+pub data Cut { at: Size, size: Size } where at < 1 << 56
+
+// A stretch of items to show whole, an item to cut short, or a gap to show one marker for.
+pub type Piece = kept(Span) | cut(Cut) | omitted(Span)
 
 pub fn Piece.span(self) -> Span {
   match self {
     :kept(span) | :omitted(span) => span
+    :cut(cut) => Span { start: cut.at, end: cut.at + 1 }
   }
 }
 
@@ -57,7 +61,7 @@ NoSuchCompanion is Shown {
   }
 }
 
-// Chooses the items to keep, and returns the kept stretches and the gaps in the list's order.
+// Chooses the items to keep, and returns the pieces in the list's order.
 //
 // `marker_size` gives the size of the marker that replaces a number of items. It may be asked about
 // any number from 1 to the list's length, once each.
@@ -67,6 +71,7 @@ pub fn trim(items: [Item], budget: Int, marker_size: fn(Size) -> Size) -> List<P
   claim if succeeds {
     result.sum(piece => match piece {
       :kept(span) => items[span.start..span.end].sum(item => item.size)
+      :cut(cut) => cut.size
       :omitted(span) => marker_size(span.count())
     }) <= budget
   }
@@ -134,6 +139,7 @@ pub fn trim(items: [Item], budget: Int, marker_size: fn(Size) -> Size) -> List<P
   prove every piece in pieces {
     piece_size(piece, plan.selection.sizes, plan.selection.marker_sizes) == match piece {
       :kept(span) => items[span.start..span.end].sum(item => item.size)
+      :cut(cut) => cut.size
       :omitted(span) => marker_size(span.count())
     }
   }
@@ -164,13 +170,16 @@ pub spec fn covers_in_order(pieces: [Piece], count: Int) -> Bool {
     and (every piece in pieces { piece.span().end <= count })
     and every i in 1..pieces.size {
       pieces[i].span().start == pieces[i - 1].span().end
-        and (pieces[i] is :kept(_)) != (pieces[i - 1] is :kept(_))
+        and not (pieces[i] is :kept(_) and pieces[i - 1] is :kept(_))
+        and not (pieces[i] is :omitted(_) and pieces[i - 1] is :omitted(_))
     }
 }
 
-// Whether the item at a position is in one of the kept stretches.
+// Whether the item at a position is in one of the kept stretches, or is cut.
 pub spec fn shows(pieces: [Piece], at: Int) -> Bool {
-  any piece in pieces { piece is :kept(span) and span.start <= at < span.end }
+  any piece in pieces {
+    piece is not :omitted(_) and piece.span().start <= at < piece.span().end
+  }
 }
 
 pub spec fn companions_exist(items: [Item]) -> Bool {

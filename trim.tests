@@ -1,8 +1,10 @@
-// Draws the result with a # for each kept item and a dot for each omitted one.
+// Draws the result with a # for each whole item, a / for each cut one and a dot for each omitted
+// one.
 fn picture(items: [Item], budget: Int, marker: Size) -> Text {
   trim(items, budget, _ => marker)
     .map(piece => match piece {
       :kept(span) => "#".repeat(span.count())
+      :cut(_) => "/"
       :omitted(span) => ".".repeat(span.count())
     })
     .join("")

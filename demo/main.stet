@@ -3,8 +3,15 @@
 import trim { Item, trim }
 
 const notification_bytes = 600
+const cut_ending = "…\n"
 
 fn marker(count: Size) -> Text { "[{count.with_noun("line", "lines")} omitted]\n" }
+
+// `first_bytes` stops before a character that doesn't fit, so this may take a little less than
+// `size`.
+fn cut_short(line: Str, size: Size) -> Text {
+  "{line.first_bytes(size - cut_ending.size)}{cut_ending}"
+}
 
 // The last line has to stay, errors matter more than warnings, and a line makes no sense without
 // the heading of its step.
@@ -34,6 +41,7 @@ fn shorten(lines: [Text], budget: Int) -> Text {
   for piece in trim(describe(lines), budget, count => marker(count).size) {
     match piece {
       :kept(span) => for line in lines[span.start..span.end] { text.add("{line}\n") }
+      :cut(cut) => text.add(cut_short(lines[cut.at], cut.size))
       :omitted(span) => text.add(marker(span.count()))
     }
   }

@@ -18,3 +18,8 @@ test "a smaller notification has the error and not the warning" {
 
     """
 }
+
+test "a cut doesn't split a character" {
+  expect cut_short("größer", 7) == "gr…\n"
+  expect cut_short("größer", 8) == "grö…\n"
+}

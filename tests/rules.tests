@@ -28,6 +28,7 @@ fn selection_of(pieces: [Piece]) -> List<Bool> {
   for piece in pieces {
     (span, is_kept) = match piece {
       :kept(span) => (span, true)
+      :cut(_) => panic("no item has a least size")
       :omitted(span) => (span, false)
     }
 

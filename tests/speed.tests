@@ -97,6 +97,7 @@ test "any long log of several jobs is trimmed in time, and not by giving up earl
   is_kept = padded_selection(pieces)
   room = budget - pieces.sum(piece => match piece {
     :kept(span) => items[span.start..span.end].sum(item => item.size)
+    :cut(cut) => cut.size
     :omitted(_) => marker
   })
 
