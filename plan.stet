@@ -2,9 +2,11 @@
 
 import ./allowance { Allowance, small_group }
 import ./companions { Finder, Limit, is_named_earlier, longest_chain }
+import ./growth { grow_all }
 import ./oversize { Oversized }
 import ./required { just_what_must_stay, required_size }
 import ./selection { Selection, total_follows_from_history }
+import ./sizing { Sizing }
 import ./trim { Item, Span, companions_exist }
 
 pub type Plan {
@@ -34,7 +36,7 @@ pub fn Plan.new(items: [Item], take marker_sizes: List<Size>) -> Plan {
   Plan { items, finder: Finder(items.size), oversized: Oversized(items.size), selection }
 }
 
-// Keeps the required items and their companions, whatever they cost.
+// Keeps the required items and their companions at their least sizes, whatever they cost.
 pub fn Plan.keep_required(edit self) {
   proved require @selection.history.is_empty()
   claim @extends(old self)
@@ -43,7 +45,7 @@ pub fn Plan.keep_required(edit self) {
     if item.is_required { @selection.history.has(at) }
   }
 
-  _ = @keep_group(positions_where(@items, item => item.is_required), limit: none)
+  _ = @keep_group(positions_where(@items, item => item.is_required), :least, limit: none)
   proof just_what_must_stay(@items, @selection.history)
   @fill_short_gaps(since: 0)
 }
@@ -71,8 +73,12 @@ pub fn Plan.add_by_priority(edit self, budget: Int) -> List<Int> {
     if @selection.history.size == kept_count { break }
   }
 
+  @grow(budget)
   ranked.filter(at => @selection.has(at))
 }
+
+// Gives the rest of the budget to the items that are cut.
+pub fn Plan.grow(edit self, budget: Int) { grow_all(@items, edit @selection, budget) }
 
 // Widens the context around the chosen items in rounds, by one item on each side per round. A side
 // stops at the first item that doesn't fit, so that context has no holes.
@@ -179,7 +185,7 @@ fn Plan.keep_and_fill(edit self, at: Size) {
   claim @extends(old self)
 
   kept_count = @selection.history.size
-  _ = @keep_group([at], limit: none)
+  _ = @keep_group([at], :whole, limit: none)
   @fill_short_gaps(since: kept_count)
 }
 
@@ -214,7 +220,7 @@ fn Plan.fill_if_no_larger(edit self, gap: Span) {
     count: if @gap_allowance.is_used_up() { gap.count() + small_group } else { @items.size },
   }
 
-  is_filled = @keep_group(positions, limit) and @selection.total <= total
+  is_filled = @keep_group(positions, :whole, limit) and @selection.total <= total
   if not is_filled {
     @selection.undo_to(kept_count)
     proof total_follows_from_history(@selection, old @selection)
@@ -226,7 +232,7 @@ fn Plan.fill_if_no_larger(edit self, gap: Span) {
 
 // Keeps the wanted items and their companions. If those that are new are over the limit, it keeps
 // none of them and returns false.
-fn Plan.keep_group(edit self, wanted: [Int], limit: Limit?) -> Bool {
+fn Plan.keep_group(edit self, wanted: [Int], sizing: Sizing, limit: Limit?) -> Bool {
   proved require every at in wanted { 0 <= at < @items.size }
   claim @extends(old self)
   claim if limit is none {
@@ -245,6 +251,7 @@ fn Plan.keep_group(edit self, wanted: [Int], limit: Limit?) -> Bool {
     invariant @selection.history == old @selection.history + group[..i]
 
     @selection.keep(at)
+    @selection.allow(at, sizing.size_of(@items[at]))
   }
 
   true

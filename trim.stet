@@ -14,6 +14,9 @@ import ./selection { piece_size }
 pub data Item {
   // In the same unit as the budget, such as bytes, rows or tokens. Include any separator.
   size: Size,
+  // The smallest that it's still worth showing at, including any separator and "…". If this is 0,
+  // or isn't below `size`, the item is never cut.
+  least_size: Size = 0,
   // Higher priorities are added first, and equal ones in the list's order. An item with priority 0
   // is only kept as context, as a companion, or in place of a marker that would be no smaller.
   priority: Size = 0,
@@ -41,9 +44,9 @@ pub fn Piece.span(self) -> Span {
   }
 }
 
-// The budget is too small for the required items, their companions and the markers around them. A
-// budget of `needed`, which is `missing` more, is enough. These are i128s because sizes can add up
-// to more than an Int holds.
+// The budget is too small for the required items and their companions, at their least sizes, and
+// the markers around them. A budget of `needed`, which is `missing` more, is enough. These are
+// i128s because sizes can add up to more than an Int holds.
 pub data Shortfall { needed: i128, missing: i128 }
 
 Shortfall is Shown {
@@ -130,6 +133,9 @@ pub fn trim(items: [Item], budget: Int, marker_size: fn(Size) -> Size) -> List<P
 
   chosen = plan.add_by_priority(budget)
   plan.widen_context(chosen, budget)
+
+  // Context can free room, by shrinking a marker.
+  plan.grow(budget)
   pieces = plan.selection.pieces()
   prove every at, item in items {
     if item.is_required { plan.selection.history.has(at) }

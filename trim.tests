@@ -249,3 +249,40 @@ test "the largest budget is met exactly by the largest sizes" {
   expect trim(items, Int.max_value(), _ => (1 << 56) - 1)
     == [:kept(Span { start: 0, end: 127 }), :omitted(Span { start: 127, end: 256 })]
 }
+
+fn kept(start: Size, end: Size) -> Piece { :kept(Span { start, end }) }
+fn omitted(start: Size, end: Size) -> Piece { :omitted(Span { start, end }) }
+fn cut_to(at: Size, size: Size) -> Piece { :cut(Cut { at, size }) }
+
+fn items_sized(sizes: [Size]) -> List<Item> { sizes.map(size => Item { size }) }
+
+test "a required item and its companion come in at their least sizes, and share the rest" {
+  var items = items_sized([50, 200, 50, 300])
+  items[1].least_size = 25
+  items[3] = Item { size: 300, least_size: 40, is_required: true, companions: [1] }
+  expect trim(items, 84, _ => 10) fails Shortfall { needed: 85, missing: 1 }
+  expect trim(items, 85, _ => 10) == [omitted(0, 1), cut_to(1, 25), omitted(2, 3), cut_to(3, 40)]
+  expect trim(items, 105, _ => 10) == [omitted(0, 1), cut_to(1, 43), omitted(2, 3), cut_to(3, 42)]
+  expect trim(items, 600, _ => 10) == [kept(0, 4)]
+}
+
+test "an item isn't cut if its least size is 0, or isn't below its size" {
+  items = [Item { size: 50, least_size: each(0, 50, 80), is_required: true }]
+  expect trim(items, 49, _ => 10) fails Shortfall { needed: 50, missing: 1 }
+}
+
+test "huge items are cut at once" {
+  items = List.filled(2, Item { size: 1_000_000_000_000, least_size: 1, is_required: true })
+  expect trim(items, 1_000_000_000_001, _ => 10)
+    == [cut_to(0, 500_000_000_001), cut_to(1, 500_000_000_000)]
+}
+
+test "a short gap is filled with whole items and companions, or not at all" {
+  var items = items_of("R.R.....").map(item => Item { ..item, least_size: 2 })
+  expect picture(items, 24, 10) == "/#/....."
+  expect picture(items, 22, 9) == "/./....."
+
+  items[1].companions = [3]
+  expect picture(items, 44, 20) == "/#/#...."
+  expect picture(items, 42, 19) == "/./....."
+}
