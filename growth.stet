@@ -19,6 +19,62 @@ fn grows_before(a: Entry, b: Entry) -> Bool {
   (-a.priority, a.allowed, a.at) < (-b.priority, b.allowed, b.at)
 }
 
+// Grows the cut items between one priority's turn and the next.
+//
+// Many turns can each free some room for the same large group of items. So that they aren't all
+// visited each time, the room is only reserved, and it's shared out when that can't wait.
+pub type Growth {
+  // The priority whose turn it is. Only items with a higher one grow.
+  turn: Int = Int.max_value(),
+  // How many of the selection's items have been looked at.
+  seen_count: Size = 0,
+  // The cut items that can't grow yet, and those that can.
+  waiting: Heap<Entry> = Heap(),
+  queue: Heap<Entry> = Heap(),
+  // The room that belongs to the items in `queue`, and how much more would make them whole.
+  pub readonly reserved: i128 = 0,
+  lacking: i128 = 0,
+}
+
+pub fn Growth.new() -> Growth { Growth {} }
+
+// Reserves room for the cut items above this priority, unless it's already its turn.
+pub fn Growth.start_turn(
+  edit self,
+  items: [Item],
+  edit selection: Selection,
+  priority: Size,
+  budget: Int,
+) {
+  if priority == @turn { return }
+
+  for i in @seen_count..selection.history.size {
+    at = selection.history[i]
+    if selection.is_cut(at) { @waiting.push(entry_for(items, selection, at), grows_before) }
+  }
+
+  @seen_count = selection.history.size
+  while @waiting.peek() is some(first) and first.priority > priority {
+    entry = @waiting.pop(grows_before) else panic("it has a first entry")
+
+    // An item that missed its turn, and came in as a companion, has no share in the earlier room.
+    if entry.priority > @turn { @settle(items, edit selection) }
+    @queue.push(entry, grows_before)
+    @lacking += items[entry.at].size - entry.allowed
+  }
+
+  room = min(@lacking, budget - selection.total - @reserved)
+  @reserved += room
+  @lacking -= room
+  @turn = priority
+}
+
+// Shares out the room that's reserved.
+pub fn Growth.settle(edit self, items: [Item], edit selection: Selection) {
+  share_out(items, edit selection, edit @queue, selection.total + @reserved)
+  @reserved = 0
+}
+
 // Grows the cut items of every priority, until they're whole or the budget is used up.
 pub fn grow_all(items: [Item], edit selection: Selection, budget: Int) {
   var queue = Heap<Entry>()

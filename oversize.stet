@@ -5,6 +5,7 @@
 // an item that's too large with its markers, and then takes all that need it to be too large.
 
 import ./selection { Selection }
+import ./sizing { Sizing }
 import ./trim { Item, companions_exist }
 
 // `is_seen` is all false between searches.
@@ -28,12 +29,14 @@ pub fn Oversized.add(edit self, at: Size) {
   @is_known[at] = true
 }
 
-// `start` is an omitted item. What's kept must stay kept, and the budget the same, on later calls.
+// `start` is an omitted item. On later calls, what's kept must stay kept and not shrink, the budget
+// mustn't leave more room, and `sizing` mustn't go back from `:whole` to `:least`.
 pub fn Oversized.has(
   edit self,
   items: [Item],
   selection: Selection,
   start: Size,
+  sizing: Sizing,
   budget: Int,
 ) -> Bool {
   proved require items.size == @is_known.size and items.size == selection.sizes.size
@@ -44,7 +47,7 @@ pub fn Oversized.has(
 
   room = budget - selection.item_total
   var path: List<Visit> = [Visit { at: start, done: 0, size_before: 0 }]
-  var seen: List<Size> = [start], size: i128 = items[start].size
+  var seen: List<Size> = [start], size: i128 = sizing.size_of(items[start])
   @is_seen[start] = true
   while path.pop() is some(visit) {
     invariant every step in path {
@@ -77,7 +80,7 @@ pub fn Oversized.has(
       path.push(Visit { at: companion, done: 0, size_before: size })
       @is_seen[companion] = true
       seen.push(companion)
-      size += items[companion].size
+      size += sizing.size_of(items[companion])
     }
   }
 

@@ -1,5 +1,5 @@
 type Position = Int where 0 <= it < 6
-data Entry { size: Position, companions: List<Position> }
+data Entry { size: Position, least_size: Position, companions: List<Position> }
 
 // Returns a start and all that it needs, by going over every item as often as a chain can be long.
 fn needs_of(items: [Item], start: Size) -> Set<Int> {
@@ -13,22 +13,35 @@ fn needs_of(items: [Item], start: Size) -> Set<Int> {
   needs
 }
 
-test "what it remembers never changes an answer" (entries: [Entry; 6], starts: List<Position>) {
+test "what it remembers never changes an answer" (
+  entries: [Entry; 6],
+  starts: List<Position>,
+  whole_from: Position,
+) {
   items = entries.map(entry => Item {
     size: entry.size,
+    least_size: entry.least_size,
     companions: entry.companions.first_items(2).map(at => Int(at)),
   })
 
   for budget in 0..30 {
     var oversized = Oversized(6), kept = Set<Int>()
     var selection = Selection(items.map(item => item.size), List.filled(7, 0))
-    for start in starts {
+    for i, start in starts {
+      sizing: Sizing = if i < whole_from { :least } else { :whole }
       if kept.has(start) { continue }
       with_start = kept.union(needs_of(items, start))
-      is_over = with_start.keys().sum(at => items[at].size) > budget
-      expect oversized.has(items, selection, start, budget) == is_over
+      added = with_start.difference(kept).keys()
+      is_over = kept.keys().sum(at => selection.allowed[at])
+          + added.sum(at => sizing.size_of(items[at]))
+        > budget
+      expect oversized.has(items, selection, start, sizing, budget) == is_over
       if is_over { continue }
-      for at in with_start.difference(kept) { selection.keep(at) }
+      for at in added {
+        selection.keep(at)
+        selection.allow(at, sizing.size_of(items[at]))
+      }
+
       kept = with_start
     }
   }
@@ -40,5 +53,5 @@ test "an item that it's told of rules out those that need it, unless it's been k
   oversized.add(0)
   is_kept = each(false, true)
   if is_kept { selection.keep(0) }
-  expect oversized.has(items, selection, 2, 100) == not is_kept
+  expect oversized.has(items, selection, 2, :whole, 100) == not is_kept
 }

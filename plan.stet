@@ -2,7 +2,7 @@
 
 import ./allowance { Allowance, small_group }
 import ./companions { Finder, Limit, is_named_earlier, longest_chain }
-import ./growth { grow_all }
+import ./growth { Growth, grow_all }
 import ./oversize { Oversized }
 import ./required { just_what_must_stay, required_size }
 import ./selection { Selection, total_follows_from_history }
@@ -50,31 +50,46 @@ pub fn Plan.keep_required(edit self) {
   @fill_short_gaps(since: 0)
 }
 
-// Adds each item that has a priority and still fits, starting with the highest. Returns the items
-// that are kept for their own sake, starting with the most important.
+// Adds each item that has a priority and still fits, starting with the highest, and grows those
+// that are cut. Returns the items that are kept for their own sake, starting with the most
+// important.
 pub fn Plan.add_by_priority(edit self, budget: Int) -> List<Int> {
   claim @extends(old self)
   claim if old @selection.total <= budget { @selection.total <= budget }
   claim every at in result { 0 <= at < @items.size }
 
   ranked = by_importance(@items)
+  var kept_count = @selection.history.size
+  @take_turns(ranked, budget)
 
   // Keeping an item can shrink a marker, so one that was passed over may fit on a later pass.
-  loop {
-    decreases @items.size - @selection.history.size
+  while @selection.history.size > kept_count {
+    decreases @items.size - kept_count
 
     kept_count = @selection.history.size
     for at in ranked {
       invariant @selection.history.size >= kept_count
 
-      _ = @try_to_keep(at, budget)
+      _ = @try_to_keep(at, :least, budget)
     }
-
-    if @selection.history.size == kept_count { break }
   }
 
   @grow(budget)
   ranked.filter(at => @selection.has(at))
+}
+
+// Tries each of the ranked items once. After each priority, the cut items of that one or higher
+// grow.
+fn Plan.take_turns(edit self, ranked: [Int], budget: Int) {
+  var growth = Growth()
+  for at in ranked {
+    if @items[at].is_required { continue }
+    growth.start_turn(@items, edit @selection, @items[at].priority, budget)
+    _ = @try_to_keep(at, :least, Int(budget - growth.reserved))
+  }
+
+  growth.start_turn(@items, edit @selection, 0, budget)
+  growth.settle(@items, edit @selection)
 }
 
 // Gives the rest of the budget to the items that are cut.
@@ -99,7 +114,7 @@ pub fn Plan.widen_context(edit self, chosen: [Int], budget: Int) {
     var growing = List<Edge>()
     for edge in edges {
       at = edge.next
-      if 0 <= at < @items.size and not is_chosen.has(at) and @try_to_keep(at, budget) {
+      if 0 <= at < @items.size and not is_chosen.has(at) and @try_to_keep(at, :whole, budget) {
         growing.push(Edge { ..edge, next: at + edge.step })
       }
     }
@@ -127,23 +142,23 @@ fn first_edges(chosen: [Int], count: Size) -> List<Edge> {
 }
 
 // Keeps an item and its companions if the total then fits, and says whether the item is kept.
-fn Plan.try_to_keep(edit self, at: Size, budget: Int) -> Bool {
+fn Plan.try_to_keep(edit self, at: Size, sizing: Sizing, budget: Int) -> Bool {
   require at < @items.size
   claim @extends(old self)
   claim if old @selection.total <= budget { @selection.total <= budget }
 
   if @selection.has(at) { return true }
-  if @oversized.has(@items, @selection, at, budget) { return false }
+  if @oversized.has(@items, @selection, at, sizing, budget) { return false }
 
   kept_count = @selection.history.size
-  @keep_and_fill(at)
+  @keep_and_fill(at, sizing)
   if @selection.total <= budget { return true }
 
   wasted = @selection.history.size - kept_count
   @selection.undo_to(kept_count)
   if wasted > small_group {
     @item_allowance.spend(wasted)
-    if @item_allowance.is_used_up() { @rule_out(at, budget) }
+    if @item_allowance.is_used_up() { @rule_out(at, sizing, budget) }
   }
 
   proof total_follows_from_history(@selection, old @selection)
@@ -153,7 +168,7 @@ fn Plan.try_to_keep(edit self, at: Size, budget: Int) -> Bool {
 // Gives up on an item that didn't fit, and so on all that need it. It does the same for the items
 // that are 1, 2, 4 and more links down its chain until one fits, so that a few tries settle a
 // chain.
-fn Plan.rule_out(edit self, at: Size, budget: Int) {
+fn Plan.rule_out(edit self, at: Size, sizing: Sizing, budget: Int) {
   require at < @items.size
   claim @extends(old self) and @selection.history == old @selection.history
 
@@ -161,18 +176,18 @@ fn Plan.rule_out(edit self, at: Size, budget: Int) {
   group = @finder.group(@items, @selection, [at], limit: none) else panic("there's no limit")
   chain = longest_chain(@items, group)
   var links = 1
-  while links < chain.size and not @would_fit(chain[links], budget) {
+  while links < chain.size and not @would_fit(chain[links], sizing, budget) {
     @oversized.add(chain[links])
     links *= 2
   }
 }
 
-fn Plan.would_fit(edit self, at: Size, budget: Int) -> Bool {
+fn Plan.would_fit(edit self, at: Size, sizing: Sizing, budget: Int) -> Bool {
   require at < @items.size
   claim @extends(old self) and @selection.history == old @selection.history
 
   kept_count = @selection.history.size
-  @keep_and_fill(at)
+  @keep_and_fill(at, sizing)
   fits = @selection.total <= budget
   @selection.undo_to(kept_count)
   fits
@@ -180,12 +195,12 @@ fn Plan.would_fit(edit self, at: Size, budget: Int) -> Bool {
 
 // Keeps an item and its companions, whatever they cost. It fills the gaps beside them at once,
 // since an item may only fit when a marker beside it is gone.
-fn Plan.keep_and_fill(edit self, at: Size) {
+fn Plan.keep_and_fill(edit self, at: Size, sizing: Sizing) {
   require at < @items.size
   claim @extends(old self)
 
   kept_count = @selection.history.size
-  _ = @keep_group([at], :whole, limit: none)
+  _ = @keep_group([at], sizing, limit: none)
   @fill_short_gaps(since: kept_count)
 }
 

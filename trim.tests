@@ -286,3 +286,75 @@ test "a short gap is filled with whole items and companions, or not at all" {
   expect picture(items, 44, 20) == "/#/#...."
   expect picture(items, 42, 19) == "/./....."
 }
+
+test "a long item is cut to the room that's left, or passed over if its least size doesn't fit" {
+  var items = items_sized([20, 20, 500, 20, 20])
+  items[2] = Item { size: 500, least_size: 30, priority: 1 }
+  expect trim(items, 100, _ => 10) == [omitted(0, 2), cut_to(2, 80), omitted(3, 5)]
+  expect trim(items, 49, _ => 10) == [kept(0, 1), omitted(1, 5)]
+}
+
+test "items of one priority all come in before they share the room" {
+  var items = items_sized([50, 300, 50, 45, 50, 300])
+  for at in [1, 3, 5] {
+    items[at] = Item { ..items[at], least_size: 20, priority: 1 }
+  }
+
+  expect trim(items, 176, _ => 10)
+    == [omitted(0, 1), cut_to(1, 51), omitted(2, 3), kept(3, 4), omitted(4, 5), cut_to(5, 50)]
+}
+
+test "a higher priority grows before the next comes in, and priority 0 grows last" {
+  var items = items_sized([100, 50, 100, 50, 100])
+  items[0] = Item { size: 100, least_size: 20, priority: 1 }
+  items[2] = Item { size: 100, least_size: 20, priority: 2 }
+  items[4] = Item { size: 100, least_size: 20, is_required: true }
+  expect trim(items, 170, _ => 10)
+    == [cut_to(0, 30), omitted(1, 2), kept(2, 3), omitted(3, 4), cut_to(4, 20)]
+  expect trim(items, 150, _ => 10) == [omitted(0, 2), kept(2, 3), omitted(3, 4), cut_to(4, 30)]
+}
+
+test "a required item grows by its own priority, even if no other item has it" {
+  var items = items_of("R..5")
+  items[0] = Item { size: 100, least_size: 20, is_required: true, priority: each(6, 5, 4) }
+  expect picture(items, 50, 3) == if items[0].priority == 6 { "/..." } else { "/..#" }
+}
+
+test "a companion grows by its own priority" {
+  var items = items_of("...9..5")
+  items[3].companions = [0]
+  items[0] = Item { size: 100, least_size: 20, priority: each(6, 5, 0) }
+  expect picture(items, 50, 3) == if items[0].priority == 6 { "/..#..." } else { "/..#..#" }
+}
+
+test "context comes whole or not at all" {
+  var items = items_sized([50, 200, 30, 20, 50]).map(item => Item { ..item, least_size: 15 })
+  items[2].priority = 1
+  expect trim(items, 100, _ => 10) == [omitted(0, 2), kept(2, 4), omitted(4, 5)]
+}
+
+test "the companions of context come whole or not at all" {
+  var items = items_of(".....R")
+  items[4].companions = [0]
+  items[0] = Item { size: 30, least_size: 1 }
+  expect picture(items, 52, 3) == ".....#"
+  expect picture(items, 53, 3) == "#...##"
+}
+
+test "room that context frees goes to the items that are cut" {
+  var items = items_sized([500, 4, 100])
+  items[0] = Item { size: 500, least_size: 30, priority: 1 }
+  expect trim(items, 100, count => if count == 1 { 10 } else { 20 })
+    == [cut_to(0, 86), kept(1, 2), omitted(2, 3)]
+}
+
+// Item 1 doesn't fit at its turn, and item 0 grows to 27. Item 2 then brings it, and frees 1 more.
+test "a companion that comes in late gets a share of new room, but none of what others have" {
+  items = [
+    Item { size: 100, least_size: 20, priority: 2 },
+    Item { size: 100, least_size: 8, priority: 2 },
+    Item { size: 100, least_size: 1, priority: 1, companions: [1] },
+  ]
+
+  expect trim(items, 37, _ => 10) == [cut_to(0, 27), cut_to(1, 9), cut_to(2, 1)]
+}
