@@ -10,6 +10,7 @@ fn plan_for(items: [Item], marker: Size) -> Plan {
 fn Plan.finish(take self, budget: Int) -> List<Piece> {
   @keep_required()
   @widen_context(@add_by_priority(budget), budget)
+  @grow(budget)
   @selection.pieces()
 }
 
@@ -20,7 +21,7 @@ test "if no item is smaller than a marker, ruling items out changes nothing" (se
   marker = rng.between(0, 6)
   reach = rng.between(2, 6)
   is_latest_first = rng.below(2) == 0
-  items = List.filled_by(200, at => Item {
+  var items = List.filled_by(200, at => Item {
     size: marker + rng.between(0, 6),
     priority: if is_latest_first { at } else { rng.below(4) },
     companions: List.filled_by(
@@ -31,6 +32,13 @@ test "if no item is smaller than a marker, ruling items out changes nothing" (se
       ),
     ),
   })
+
+  can_cut = each(false, true)
+  for edit item in items {
+    if can_cut {
+      item = Item { ..item, size: item.size + rng.between(0, 6), least_size: item.size }
+    }
+  }
 
   budget = rng.between(marker, marker + items.sum(item => item.size))
   hurried = Plan { ..plan_for(items, marker), item_allowance: Allowance(0) }

@@ -7,30 +7,39 @@ import trim { Item, Piece, Shortfall, trim }
 // `markers` has a size for each count, from 0 to the list's length.
 data Problem { items: List<Item>, markers: List<Size> }
 
-// In these methods, `kept` is the kept positions, in the order that they were added.
-fn Problem.size_of(self, kept: [Int]) -> Int {
+// Each kept position and the size that it's allowed, in the order that they were added.
+type Kept = Map<Int, Int>
+
+fn Problem.size_of(self, kept: Kept) -> Int {
   var total = 0, start = 0
-  for end in kept.sorted() + [@items.size] {
+  for end in kept.keys().sorted() + [@items.size] {
     if end > start { total += @markers[end - start] }
     start = end + 1
   }
 
-  total + kept.sum(at => @items[at].size)
+  total + kept.values().sum()
 }
 
-fn Problem.with_companions(self, kept: [Int], wanted: [Int]) -> List<Int> {
-  var more = copy kept, next = kept.size
-  for at in wanted { _ = more.push_unique(at) }
-  while next < more.size {
-    for companion in @items[more[next]].companions { _ = more.push_unique(companion) }
-    next += 1
+fn Problem.with_companions(self, kept: Kept, wanted: [Int], may_cut: Bool) -> Kept {
+  var more = copy kept, line = Deque<Int>()
+  for at in wanted { line.push_back(at) }
+  while line.pop_front() is some(at) {
+    if more.has(at) { continue }
+    item = @items[at]
+    more[at] = if may_cut and item.least_size > 0 {
+      min(item.least_size, item.size)
+    } else {
+      item.size
+    }
+
+    for companion in item.companions { line.push_back(companion) }
   }
 
   more
 }
 
 // Returns the omitted positions on one side of an item, in the list's order.
-fn Problem.gap_beside(self, kept: [Int], at: Int, step: Int) -> List<Int> {
+fn Problem.gap_beside(self, kept: Kept, at: Int, step: Int) -> List<Int> {
   var gap = List<Int>(), next = at + step
   while 0 <= next < @items.size and not kept.has(next) {
     gap.push(next)
@@ -42,13 +51,13 @@ fn Problem.gap_beside(self, kept: [Int], at: Int, step: Int) -> List<Int> {
 
 // Adds the wanted items and their companions, and fills the short gaps beside all that's new. The
 // README doesn't say which gap goes first, so this follows the package in that.
-fn Problem.adding(self, kept: [Int], wanted: [Int]) -> List<Int> {
-  var more = @with_companions(kept, wanted), next = kept.size
+fn Problem.adding(self, kept: Kept, wanted: [Int], may_cut: Bool) -> Kept {
+  var more = @with_companions(kept, wanted, may_cut), next = kept.size
   while next < more.size {
     for step in [-1, 1] {
-      gap = @gap_beside(more, more[next], step)
+      gap = @gap_beside(more, more.keys()[next], step)
       if gap.is_empty() or gap.sum(at => @items[at].size) > @markers[gap.size] { continue }
-      filled = @with_companions(more, gap)
+      filled = @with_companions(more, gap, may_cut: false)
       if @size_of(filled) <= @size_of(more) { more = filled }
     }
 
@@ -59,10 +68,21 @@ fn Problem.adding(self, kept: [Int], wanted: [Int]) -> List<Int> {
 }
 
 // Says whether the item is now kept.
-fn Problem.offer(self, edit kept: List<Int>, at: Int, budget: Int) -> Bool {
-  more = @adding(kept, [at])
+fn Problem.offer(self, edit kept: Kept, at: Int, budget: Int, may_cut: Bool) -> Bool {
+  more = @adding(kept, [at], may_cut)
   if @size_of(more) <= budget { kept = more }
   kept.has(at)
+}
+
+// Hands out one unit at a time to the cut items of this priority or higher.
+fn Problem.grow(self, edit kept: Kept, priority: Int, budget: Int) {
+  for _ in @size_of(kept)..budget {
+    next = kept.keys()
+        .filter(at => kept[at] < @items[at].size and @items[at].priority >= priority)
+        .min_by(at => (-@items[at].priority, kept[at], at))
+      else return
+    kept[next] += 1
+  }
 }
 
 fn Problem.by_priority(self, is_wanted: fn(Item) -> Bool) -> List<Int> {
@@ -74,7 +94,7 @@ fn Problem.by_priority(self, is_wanted: fn(Item) -> Bool) -> List<Int> {
 
 data Side { from: Int, step: Int, is_open: Bool = true }
 
-fn Problem.add_context(self, edit kept: List<Int>, chosen: [Int], budget: Int) {
+fn Problem.add_context(self, edit kept: Kept, chosen: [Int], budget: Int) {
   var sides = List<Side>()
   for from in chosen { sides += [Side { from, step: -1 }, Side { from, step: 1 }] }
   if chosen.is_empty() {
@@ -87,30 +107,42 @@ fn Problem.add_context(self, edit kept: List<Int>, chosen: [Int], budget: Int) {
       side.is_open = side.is_open
         and 0 <= at < @items.size
         and not chosen.has(at)
-        and @offer(edit kept, at, budget)
+        and @offer(edit kept, at, budget, may_cut: false)
     }
   }
 }
 
-fn Problem.plain_choice(self, budget: Int) -> List<Int> fails Shortfall {
+fn Problem.plain_choice(self, budget: Int) -> Kept fails Shortfall {
   whole = @items.sum(item => item.size)
-  if whole <= budget { return List.filled_by(@items.size, at => Int(at)) }
+  if whole <= budget {
+    return Map.of_pairs(List.filled_by(@items.size, at => (Int(at), Int(@items[at].size))))
+  }
 
   required = @by_priority(item => item.is_required)
-  var kept = @adding([], required.sorted())
+  var kept = @adding(Map(), required.sorted(), may_cut: true)
   needed = min(@size_of(kept), whole)
   if needed > budget { fail Shortfall { needed, missing: needed - budget } }
 
   ranked = @by_priority(item => not item.is_required and item.priority > 0)
+  for priority in reverse 1..=(@items.map(item => item.priority).max() else 0) {
+    for at in ranked {
+      if @items[at].priority == priority { _ = @offer(edit kept, at, budget, may_cut: true) }
+    }
+
+    @grow(edit kept, priority, budget)
+  }
+
   for _ in ranked {
     before = copy kept
-    for at in ranked { _ = @offer(edit kept, at, budget) }
+    for at in ranked { _ = @offer(edit kept, at, budget, may_cut: true) }
     if kept == before { break }
   }
 
+  @grow(edit kept, 0, budget)
   chosen = required + ranked.filter(at => kept.has(at))
   @add_context(edit kept, chosen, budget)
-  kept.sorted()
+  @grow(edit kept, 0, budget)
+  kept
 }
 
 fn Problem.expect_same_choice(self, budget: Int) {
@@ -123,14 +155,16 @@ fn Problem.expect_same_choice(self, budget: Int) {
     return
   }
 
-  expect kept_positions(trim(@items, budget, count => @markers[count])) == expected
+  expect kept_by(@items, trim(@items, budget, count => @markers[count])) == expected
 }
 
-fn kept_positions(pieces: [Piece]) -> List<Int> {
-  var kept = List<Int>()
+fn kept_by(items: [Item], pieces: [Piece]) -> Kept {
+  var kept = Map<Int, Int>()
   for piece in pieces {
-    if piece is :kept(span) {
-      for at in span.start..span.end { kept.push(at) }
+    match piece {
+      :kept(span) => for at in span.start..span.end { kept[at] = items[at].size }
+      :cut(cut) => kept[cut.at] = cut.size
+      :omitted(_) => {}
     }
   }
 
@@ -160,6 +194,20 @@ fn random_problem(edit rng: random.Rng, count: Int) -> Problem {
   }
 }
 
+// Makes the items longer, and gives most of them a least size, which is often below a marker's.
+fn Problem.with_least_sizes(self, edit rng: random.Rng) -> Problem {
+  longest = rng.between(0, 12)
+  priorities = rng.between(0, 6)
+  items = @items.map(item => Item {
+    ..item,
+    size: item.size + rng.between(0, longest),
+    least_size: rng.between(0, 4),
+    priority: if rng.below(2) == 0 { item.priority } else { rng.between(0, priorities) },
+  })
+
+  Problem { ..self, items }
+}
+
 test "short lists are trimmed as the plain version does, at every budget" (seed: u64) {
   var rng = random.new(seed)
   for count in 0..=20 {
@@ -176,6 +224,21 @@ test "long lists are trimmed as the plain version does" (seed: u64) {
   problem.expect_same_choice(rng.between(0, problem.items.sum(item => item.size)))
 }
 
+test "short lists are cut as the plain version does, at every budget" (seed: u64) {
+  var rng = random.new(seed)
+  for count in 0..=12 {
+    problem = random_problem(edit rng, count).with_least_sizes(edit rng)
+    for budget in -1..=problem.items.sum(item => item.size) { problem.expect_same_choice(budget) }
+  }
+}
+
+test "long lists are cut as the plain version does" (seed: u64) {
+  var rng = random.new(seed)
+  count = rng.between(60, 200)
+  problem = random_problem(edit rng, count).with_least_sizes(edit rng)
+  problem.expect_same_choice(rng.between(0, problem.items.sum(item => item.size)))
+}
+
 // This doesn't go by the plain version, so it would also catch a mistake that the two share.
 test "with one marker size and no companions, context has no holes and leaves no room" (seed: u64) {
   var rng = random.new(seed)
@@ -184,8 +247,8 @@ test "with one marker size and no companions, context has no holes and leaves no
   problem = Problem { items, markers: List.filled(21, marker) }
   for budget in 0..items.sum(item => item.size) {
     pieces = trim(items, budget, _ => marker) catch Shortfall(_) { continue }
-    kept = kept_positions(pieces)
-    has_chosen = kept.any(at => is_chosen(items[at]))
+    kept = kept_by(items, pieces)
+    has_chosen = kept.keys().any(at => is_chosen(items[at]))
     for piece in pieces {
       :kept(span) = piece else continue
       if has_chosen {
@@ -195,7 +258,9 @@ test "with one marker size and no companions, context has no holes and leaves no
       }
 
       for beside in [span.start - 1, span.end] {
-        if 0 <= beside < items.size { expect problem.size_of(kept + [beside]) > budget }
+        if 0 <= beside < items.size {
+          expect problem.size_of(problem.with_companions(kept, [beside], may_cut: false)) > budget
+        }
       }
     }
   }

@@ -21,18 +21,19 @@ fn items_of(entries: [Entry]) -> List<Item> {
   })
 }
 
-// Fails the test unless the pieces run through the list in order, and no two of a kind are
-// adjacent.
+// Fails the test unless the pieces run through the list in order, with no two stretches or markers
+// side by side.
 fn selection_of(pieces: [Piece]) -> List<Bool> {
   var kept = List<Bool>()
-  for piece in pieces {
+  for i, piece in pieces {
     (span, is_kept) = match piece {
       :kept(span) => (span, true)
-      :cut(_) => panic("no item has a least size")
+      :cut(_) => (piece.span(), true)
       :omitted(span) => (span, false)
     }
 
-    expect span.start == kept.size and kept.last() != is_kept
+    expect span.start == kept.size
+    expect kept.last() != is_kept or piece is :cut(_) or pieces[i - 1] is :cut(_)
     kept.grow_by(span.count(), is_kept)
   }
 
@@ -91,6 +92,39 @@ test "at every budget, the result follows the rules or the shortfall is right" (
     expect size_of(kept, items, markers) <= budget
     expect has_required_and_companions(kept, items)
     expect budget < whole or not kept.has(false)
+  }
+}
+
+test "at every budget, only what may be cut is, and then no room is left" (
+  entries: Entries,
+  least_sizes: [Small; 9],
+  markers: Markers,
+) {
+  var items = items_of(entries)
+  for at in 0..items.size {
+    items[at].size *= 2
+    items[at].least_size = least_sizes[at]
+  }
+
+  needed = needed_for(items, markers)
+  for budget in 0..=items.sum(item => item.size) {
+    pieces = trim(items, budget, count => markers[count]) catch Shortfall(short) {
+      expect budget < needed and short == Shortfall { needed, missing: needed - budget }
+      continue
+    }
+
+    kept = selection_of(pieces)
+    expect budget >= needed and kept.size == items.size
+    expect has_required_and_companions(kept, items)
+
+    var size = size_of(kept, items, markers)
+    for piece in pieces {
+      :cut(cut) = piece else continue
+      expect 0 < items[cut.at].least_size <= cut.size < items[cut.at].size
+      size -= items[cut.at].size - cut.size
+    }
+
+    expect if pieces.any(piece => piece is :cut(_)) { size == budget } else { size <= budget }
   }
 }
 
