@@ -1,3 +1,5 @@
+import random
+
 // Returns a selection that keeps every item at these sizes.
 fn selection_at(items: [Item], allowed: [Size]) -> Selection {
   var selection = Selection(items.map(item => item.size), List.filled(items.size + 1, 0))
@@ -35,6 +37,12 @@ test "the largest sizes are shared out at once" {
     == List.filled_by(256, at => if at < 255 { 1 << 55 } else { (1 << 55) - 1 })
 }
 
+test "the highest priorities are kept apart, at the largest size" {
+  priorities: List<Size> = [0, (1 << 56) - 1, 1 << 56]
+  items = priorities.map(priority => Item { size: 1 << 56, priority })
+  expect grown(items, [1, 1, 1], (1 << 56) + 7) == [1, 6, 1 << 56]
+}
+
 type Small = Int where 0 <= it < 10
 data Sample { allowed: Small, lacking: Small, priority: Small }
 type Samples = List<Sample> where it.size <= 12
@@ -56,4 +64,41 @@ test "growing is the same as handing out one unit at a time" (samples: Samples) 
       else break
     expected[next] += 1
   }
+}
+
+// Items of any priority come in at any turn, as companions can, and each turn has some more room.
+test "reserving room is the same as handing it out at each turn" (seed: u64) {
+  var rng = random.new(seed)
+  count = rng.between(1, 40)
+  lowest = rng.between(0, count)
+  items = List.filled_by(count, _ => Item {
+    size: rng.between(6, 12),
+    priority: rng.between(lowest, count),
+  })
+
+  var order = List.filled_by(count, at => at)
+  rng.shuffle(edit order)
+
+  var selection = Selection(items.map(item => item.size), List.filled(count + 1, 0))
+  var growth = Growth(), expected = Map<Int, Int>(), budget = 0
+  for i, at in order {
+    turn = count - 1 - i
+    expected[at] = rng.between(1, 6)
+    selection.keep(at)
+    selection.allow(at, expected[at])
+    budget += expected[at] + rng.between(0, 6)
+    growth.start_turn(items, selection, turn, budget)
+    for _ in expected.values().sum()..budget {
+      next = expected.keys()
+          .filter(other => expected[other] < items[other].size and items[other].priority > turn)
+          .min_by(other => (-items[other].priority, expected[other], other))
+        else break
+      expected[next] += 1
+    }
+
+    expect selection.total + growth.reserved == expected.values().sum()
+  }
+
+  growth.finish(edit selection)
+  for at, size in expected { expect selection.allowed[at] == size }
 }

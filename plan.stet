@@ -84,12 +84,12 @@ fn Plan.take_turns(edit self, ranked: [Int], budget: Int) {
   var growth = Growth()
   for at in ranked {
     if @items[at].is_required { continue }
-    growth.start_turn(@items, edit @selection, @items[at].priority, budget)
+    growth.start_turn(@items, @selection, @items[at].priority, budget)
     _ = @try_to_keep(at, :least, Int(budget - growth.reserved))
   }
 
-  growth.start_turn(@items, edit @selection, 0, budget)
-  growth.settle(@items, edit @selection)
+  growth.start_turn(@items, @selection, 0, budget)
+  growth.finish(edit @selection)
 }
 
 // Gives the rest of the budget to the items that are cut.

@@ -1,7 +1,7 @@
 // Long lists whose companions are scattered, which have to be trimmed within a test's time limit.
 
 import random
-import trim { Item, Piece, Shortfall, Span, trim }
+import trim { Cut, Item, Piece, Shortfall, Span, trim }
 
 // Two jobs write to a log in turns, and each line needs the line before it from the same job. The
 // first job's lines take 30, and the second's take each of `other_sizes` in rotation.
@@ -106,5 +106,39 @@ test "any long log of several jobs is trimmed in time, and not by giving up earl
     if item.companions.any(companion => not is_kept[companion + 1]) { continue }
     new_markers = [at, at + 2].count(beside => not is_kept[beside]) - 1
     expect item.size + new_markers * marker > room
+  }
+}
+
+const huge = 1_000_000_000
+
+test "fifty thousand lines, each with its own priority, grow in turn" {
+  items =
+    List.filled_by(50_000, at => Item { size: 100 * huge, least_size: huge, priority: 50_000 - at })
+  expect trim(items, 4_000_062 * huge, _ => 12 * huge) == [
+    :kept(Span { start: 0, end: 40_000 }),
+    :cut(Cut { at: 40_000, size: 50 * huge }),
+    :omitted(Span { start: 40_001, end: 50_000 }),
+  ]
+}
+
+// The first line of every three is required. The second doesn't fit at its turn, but the third
+// brings it in, and together they take 4 less than their marker. The first two have the same
+// priority.
+test "thousands of turns each free room for the same lines, and add one to them" {
+  count = 48_000
+  items = List.filled_by(count, at => Item {
+    size: 100 * huge,
+    least_size: 4 * huge,
+    priority: if at % 3 == 2 { count - at } else { count },
+    is_required: at % 3 == 0,
+    companions: if at % 3 == 2 { [at - 1] } else { [] },
+  })
+
+  budget = count / 3 * 16 * huge
+  sizes =
+    trim(items, budget, _ => 12 * huge).map(piece => if piece is :cut(cut) { cut.size } else { 0 })
+  expect sizes.size == count and sizes.sum() == budget
+  for at, size in sizes {
+    expect size == if at % 3 == 2 { 4 * huge } else { 6 * huge }
   }
 }
