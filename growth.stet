@@ -1,17 +1,35 @@
 // Decides when the items that are cut grow, and by how much in all.
 
+part proofs/growth
+
 import ./selection { Selection }
-import ./sharing { Share, share_out }
+import ./sharing { Share, share_out, total_of }
 import ./trim { Item }
 
 // Grows the cut items of every priority, until they're whole or the budget is used up.
 pub fn grow_all(items: [Item], edit selection: Selection, budget: Int) {
+  proved require items.size == selection.sizes.size and selection.total <= budget
+  claim has_grown(selection, old selection) and selection.total <= budget
+  claim selection.total == budget or every at in 0..items.size { not selection.is_cut(at) }
+
   var shares = List<Share>()
   for at in 0..items.size {
+    invariant every share in shares { share.at < at and is_fresh(share, selection) }
+    invariant are_in_order(shares)
+    invariant every earlier in 0..at {
+      if selection.is_cut(earlier) {
+        any share in shares { share.at == earlier }
+      }
+    }
+
     if selection.is_cut(at) { shares.push(share_for(items, selection, at)) }
   }
 
+  spec before = shares
   share_out(edit shares, budget - selection.total)
+  proof fresh_gain_nothing(before, selection)
+  proof gain_follows_total(before, shares, selection)
+  prove every i, share in before { shares[i].at == share.at }
   apply(edit selection, shares)
 }
 
@@ -27,7 +45,27 @@ fn share_for(items: [Item], selection: Selection, at: Size) -> Share {
 }
 
 fn apply(edit selection: Selection, shares: [Share]) {
-  for share in shares { selection.allow(share.at, share.allowed) }
+  proved require every share in shares { is_valid(share, selection) }
+  claim has_grown(selection, old selection)
+  claim selection.total <= old selection.total + gain_of(shares, old selection)
+  claim if are_in_order(shares) {
+    selection.total == old selection.total + gain_of(shares, old selection)
+      and every share in shares { selection.allowed[share.at] == share.allowed }
+  }
+
+  for i, share in shares {
+    invariant has_grown(selection, old selection)
+    invariant selection.total <= old selection.total + gain_of(shares[..i], old selection)
+    invariant if are_in_order(shares) {
+      selection.total == old selection.total + gain_of(shares[..i], old selection)
+        and (every j in 0..i { selection.allowed[shares[j].at] == shares[j].allowed })
+        and every j in i..shares.size {
+          selection.allowed[shares[j].at] == (old selection).allowed[shares[j].at]
+        }
+    }
+
+    selection.allow(share.at, share.allowed)
+  }
 }
 
 // Grows the cut items between one priority's turn and the next.
@@ -46,10 +84,12 @@ pub type Growth {
   pub readonly reserved: i128 = 0,
   lacking: i128 = 0,
 }
+  claim @batches.size > 0 and @reserved == room_of(@batches) and @reserved >= 0
+  claim 0 <= @lacking <= (@seen_count - @waiting.size) * (1 << 56)
 
 // Some cut items, and the room that was reserved from their arrival until the next batch's. Earlier
 // batches have a share in that room too, but later ones don't.
-type Batch { shares: List<Share> = [], room: i128 = 0 }
+type Batch { shares: List<Share> = [], room: i128 = 0 } where room >= 0
 
 pub fn Growth.new() -> Growth { Growth {} }
 
@@ -61,14 +101,25 @@ pub fn Growth.start_turn(
   priority: Size,
   budget: Int,
 ) {
+  proved require items.size == selection.sizes.size and @is_for(selection)
+  proved require selection.total + @reserved <= budget
+  claim @is_for(selection) and selection.total + @reserved <= budget
+
   if priority == @turn { return }
 
-  for at in selection.history[@seen_count..] {
+  for i, at in selection.history[@seen_count..] {
+    invariant @waiting.size <= old @waiting.size + i
+    invariant every share in @waiting.items() { is_fresh(share, selection) }
+
     if selection.is_cut(at) { @waiting.push(share_for(items, selection, at), is_higher) }
   }
 
   @seen_count = selection.history.size
   while @waiting.peek() is some(first) and first.priority > priority {
+    invariant @is_for(selection) and @batches.size > 0 and @reserved == room_of(@batches)
+    invariant 0 <= @lacking <= (@seen_count - @waiting.size) * (1 << 56)
+    decreases @waiting.size
+
     share = @waiting.pop(is_higher) else panic("it has a first item")
 
     // Only an item that missed its turn, and came in as a companion, could outrank an earlier one
@@ -91,15 +142,33 @@ fn is_higher(a: Share, b: Share) -> Bool { a.priority > b.priority }
 // items again for each one. So each is shared out alone, and then they're joined as in a merge
 // sort.
 pub fn Growth.finish(self, edit selection: Selection) {
-  var batches = @batches.map(batch => Batch { ..batch, shares: shared(batch.shares, batch.room) })
+  proved require @is_for(selection)
+  claim has_grown(selection, old selection) and selection.total <= old selection.total + @reserved
+
+  var batches = List<Batch>()
+  for i, batch in @batches {
+    invariant batches.size == i and room_of(batches) == room_of(@batches[..i])
+    invariant every done in batches { is_shared_out(done, selection) }
+
+    proof fresh_gain_nothing(batch.shares, selection)
+    batches.push(Batch { ..batch, shares: after_sharing(batch.shares, batch.room, selection) })
+  }
+
   while batches.size > 1 {
-    batches = List.filled_by((batches.size + 1) / 2, i => {
-      if 2 * i + 1 < batches.size {
-        join(batches[2 * i], batches[2 * i + 1], selection)
-      } else {
-        batches[2 * i]
-      }
-    })
+    invariant batches.size > 0 and room_of(batches) == @reserved
+    invariant every batch in batches { is_shared_out(batch, selection) }
+    decreases batches.size
+
+    var joined = List<Batch>()
+    for i in 0..batches.size / 2 {
+      invariant joined.size == i and room_of(joined) == room_of(batches[..2 * i])
+      invariant every batch in joined { is_shared_out(batch, selection) }
+
+      proof two_more_rooms(batches, 2 * i)
+      joined.push(join(batches[2 * i], batches[2 * i + 1], selection))
+    }
+
+    batches = joined + batches[2 * joined.size..]
   }
 
   apply(edit selection, batches[0].shares)
@@ -108,18 +177,50 @@ pub fn Growth.finish(self, edit selection: Selection) {
 // Shares out the later batch's room again, among both. What a later item got of it without the
 // earlier ones is the most that it can get with them.
 fn join(earlier: Batch, later: Batch, selection: Selection) -> Batch {
-  shares = earlier.shares.map(share => Share { ..share, most: selection.sizes[share.at] })
-    + later.shares.map(share => Share {
-      ..share,
-      allowed: selection.allowed[share.at],
-      most: share.allowed,
-    })
+  proved require is_shared_out(earlier, selection) and is_shared_out(later, selection)
+  proved require earlier.room + later.room < 1 << 127
+  claim is_shared_out(result, selection) and result.room == earlier.room + later.room
 
-  Batch { shares: shared(shares, later.room), room: earlier.room + later.room }
+  uncapped = earlier.shares.map(share => Share { ..share, most: selection.sizes[share.at] })
+  capped = later.shares.map(share => Share {
+    ..share,
+    allowed: selection.allowed[share.at],
+    most: share.allowed,
+  })
+
+  proof gain_follows_total(earlier.shares, uncapped, selection)
+  proof fresh_gain_nothing(capped, selection)
+  Batch {
+    shares: after_sharing(uncapped + capped, later.room, selection),
+    room: earlier.room + later.room,
+  }
 }
 
-fn shared(shares: [Share], room: i128) -> List<Share> {
+fn after_sharing(shares: [Share], room: i128, selection: Selection) -> List<Share> {
+  proved require room >= 0 and every share in shares { is_valid(share, selection) }
+  claim every share in result { is_valid(share, selection) }
+  claim gain_of(result, selection) <= gain_of(shares, selection) + room
+
   var in_order = shares.sorted_by(share => share.at)
+  spec before = in_order
   share_out(edit in_order, room)
+  proof gain_follows_total(before, in_order, selection)
   in_order
+}
+
+// Whether a selection has the same items as an earlier one, with none of them smaller.
+pub spec fn has_grown(selection: Selection, earlier: Selection) -> Bool {
+  selection.sizes == earlier.sizes
+    and selection.marker_sizes == earlier.marker_sizes
+    and selection.history == earlier.history
+    and every at in 0..earlier.sizes.size { selection.allowed[at] >= earlier.allowed[at] }
+}
+
+// Whether all the items that it has looked at are still as they were in the selection.
+pub spec fn Growth.is_for(self, selection: Selection) -> Bool {
+  @seen_count <= selection.history.size
+    and (every share in @waiting.items() { is_fresh(share, selection) })
+    and every batch in @batches {
+      every share in batch.shares { is_fresh(share, selection) }
+    }
 }

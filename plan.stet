@@ -4,8 +4,8 @@ import ./allowance { Allowance, small_group }
 import ./companions { Finder, Limit, is_named_earlier, longest_chain }
 import ./growth { Growth, grow_all }
 import ./oversize { Oversized }
-import ./required { just_what_must_stay, required_size }
-import ./selection { Selection, total_follows_from_history }
+import ./required { just_what_must_stay, required_size, smallest, staying }
+import ./selection { Selection, total_follows_from_history, total_is_size_of }
 import ./sizing { Sizing }
 import ./trim { Item, Span, companions_exist }
 
@@ -22,6 +22,7 @@ pub type Plan {
   claim @oversized.is_known.size == @items.size
   claim companions_exist(@items)
   claim has_companions(@items, @selection.history)
+  claim every at, item in @items { @selection.allowed[at] >= smallest(item) }
 
 // One side of an item's context. It grows by taking the item at `next`, and then moves by `step`.
 type Edge { next: Int, step: Int } where step == 1 or step == -1
@@ -47,15 +48,29 @@ pub fn Plan.keep_required(edit self) {
 
   _ = @keep_group(positions_where(@items, item => item.is_required), :least, limit: none)
   proof just_what_must_stay(@items, @selection.history)
+  proof total_is_size_of(@selection, staying(@items), @items.map(item => smallest(item)))
   @fill_short_gaps(since: 0)
+}
+
+// Spends what the required items have left of the budget.
+pub fn Plan.spend(edit self, budget: Int) {
+  proved require @selection.total <= budget
+  claim @outgrows(old self) and @selection.total <= budget
+  claim @selection.total == budget or every at in 0..@items.size { not @selection.is_cut(at) }
+
+  chosen = @add_by_priority(budget)
+  @widen_context(chosen, budget)
+
+  // Context can free room, by shrinking a marker.
+  grow_all(@items, edit @selection, budget)
 }
 
 // Adds each item that has a priority and still fits, starting with the highest, and grows those
 // that are cut. Returns the items that are kept for their own sake, starting with the most
 // important.
-pub fn Plan.add_by_priority(edit self, budget: Int) -> List<Int> {
-  claim @extends(old self)
-  claim if old @selection.total <= budget { @selection.total <= budget }
+fn Plan.add_by_priority(edit self, budget: Int) -> List<Int> {
+  proved require @selection.total <= budget
+  claim @outgrows(old self) and @selection.total <= budget
   claim every at in result { 0 <= at < @items.size }
 
   ranked = by_importance(@items)
@@ -74,15 +89,21 @@ pub fn Plan.add_by_priority(edit self, budget: Int) -> List<Int> {
     }
   }
 
-  @grow(budget)
+  grow_all(@items, edit @selection, budget)
   ranked.filter(at => @selection.has(at))
 }
 
 // Tries each of the ranked items once. After each priority, the cut items of that one or higher
 // grow.
 fn Plan.take_turns(edit self, ranked: [Int], budget: Int) {
+  proved require @selection.total <= budget and every at in ranked { 0 <= at < @items.size }
+  claim @outgrows(old self) and @selection.total <= budget
+
   var growth = Growth()
   for at in ranked {
+    invariant @extends(old self) and growth.is_for(@selection)
+    invariant @selection.total + growth.reserved <= budget
+
     if @items[at].is_required { continue }
     growth.start_turn(@items, @selection, @items[at].priority, budget)
     _ = @try_to_keep(at, :least, Int(budget - growth.reserved))
@@ -92,12 +113,9 @@ fn Plan.take_turns(edit self, ranked: [Int], budget: Int) {
   growth.finish(edit @selection)
 }
 
-// Gives the rest of the budget to the items that are cut.
-pub fn Plan.grow(edit self, budget: Int) { grow_all(@items, edit @selection, budget) }
-
 // Widens the context around the chosen items in rounds, by one item on each side per round. A side
 // stops at the first item that doesn't fit, so that context has no holes.
-pub fn Plan.widen_context(edit self, chosen: [Int], budget: Int) {
+fn Plan.widen_context(edit self, chosen: [Int], budget: Int) {
   proved require every at in chosen { 0 <= at < @items.size }
   claim @extends(old self)
   claim if old @selection.total <= budget { @selection.total <= budget }
@@ -261,9 +279,20 @@ fn Plan.keep_group(edit self, wanted: [Int], sizing: Sizing, limit: Limit?) -> B
     }
   }
 
+  claim every at in @selection.history {
+    old @selection.history.has(at) or @selection.allowed[at] == sizing.size_of(@items[at])
+  }
+
   group = @finder.group(@items, @selection, wanted, limit) else return false
   for i, at in group {
     invariant @selection.history == old @selection.history + group[..i]
+    invariant every other in old @selection.history {
+      @selection.allowed[other] == (old @selection.allowed)[other]
+    }
+
+    invariant every other in group[..i] {
+      @selection.allowed[other] == sizing.size_of(@items[other])
+    }
 
     @selection.keep(at)
     @selection.allow(at, sizing.size_of(@items[at]))
@@ -308,11 +337,22 @@ spec fn goes_before(items: [Item], a: Int, b: Int) -> Bool {
   a < b
 }
 
-// Whether this plan is for the same list as an earlier one, and has kept all that it had.
-pub spec fn Plan.extends(self, earlier: Plan) -> Bool {
+// Whether this plan is for the same list as an earlier one, and has kept all that it had, at no
+// less than the same sizes.
+pub spec fn Plan.outgrows(self, earlier: Plan) -> Bool {
   @items == earlier.items
     and @selection.marker_sizes == earlier.selection.marker_sizes
     and earlier.selection.history.is_prefix_of(@selection.history)
+    and every at in earlier.selection.history {
+      @selection.allowed[at] >= earlier.selection.allowed[at]
+    }
+}
+
+// The same, with nothing grown.
+pub spec fn Plan.extends(self, earlier: Plan) -> Bool {
+  @outgrows(earlier) and every at in earlier.selection.history {
+    @selection.allowed[at] == earlier.selection.allowed[at]
+  }
 }
 
 pub spec fn has_companions(items: [Item], kept: [Size]) -> Bool {

@@ -9,8 +9,7 @@ fn plan_for(items: [Item], marker: Size) -> Plan {
 
 fn Plan.finish(take self, budget: Int) -> List<Piece> {
   @keep_required()
-  @widen_context(@add_by_priority(budget), budget)
-  @grow(budget)
+  @spend(budget)
   @selection.pieces()
 }
 

@@ -16,7 +16,7 @@ pub spec fn smallest(item: Item) -> Size {
   if item.least_size == 0 { item.size } else { min(item.least_size, item.size) }
 }
 
-spec fn staying(items: [Item]) -> [Bool] {
+pub spec fn staying(items: [Item]) -> [Bool] {
   range_list(0, items.size).map(at => must_stay(items, at, items.size))
 }
 

@@ -119,7 +119,7 @@ pub fn Selection.marker_saves_room(self, gap: Span) -> Bool {
 // Keeps an omitted item whole, which splits its gap in two.
 pub fn Selection.keep(edit self, at: Size) {
   require at < @sizes.size and not @has(at)
-  claim @history == old @history + [at]
+  claim @history == old @history + [at] and @allowed == old @allowed
 
   end = @next_gap_end(at)
   proof split_gap(@gap_ends.has, @allowed, @marker_sizes, at, end)
@@ -142,7 +142,10 @@ pub fn Selection.allow(edit self, at: Size, size: Size) {
   claim @total == old @total + size - old @allowed[at]
 
   change = size - @allowed[at]
+  proof one_size_differs(@gap_ends.has, @allowed, @marker_sizes, at, size, @sizes.size + 1)
+  proof one_kept_size_differs(@history, @allowed, at, size)
   @allowed[at] = size
+  proof sum_bounds(@history, kept => @allowed.get(kept) else 0, 0, 1 << 56)
   @item_total += change
   @total += change
 }
@@ -150,6 +153,7 @@ pub fn Selection.allow(edit self, at: Size, size: Size) {
 // Omits the items that were kept most recently, until only `count` are left.
 pub fn Selection.undo_to(edit self, count: Size) {
   claim @history == (old @history)[..min(count, old @history.size)]
+  claim every at in @history { @allowed[at] == (old @allowed)[at] }
 
   while @history.size > count { @undo_last() }
 }
@@ -157,6 +161,7 @@ pub fn Selection.undo_to(edit self, count: Size) {
 fn Selection.undo_last(edit self) {
   require not @history.is_empty()
   claim @history == (old @history)[..old @history.size - 1]
+  claim every at in @history { @allowed[at] == (old @allowed)[at] }
 
   at = @history[@history.size - 1]
   @allow(at, @sizes[at])
@@ -188,14 +193,32 @@ pub fn Selection.pieces(self) -> List<Piece> {
   claim covers_in_order(result, @sizes.size)
   claim every at in 0..@sizes.size { shows(result, at) == @history.has(at) }
   claim result.sum(piece => piece_size(piece, @sizes, @marker_sizes)) == @total
+  claim every piece in result {
+    if piece is :cut(cut) {
+      cut.at < @sizes.size and @is_cut(cut.at) and cut.size == @allowed[cut.at]
+    }
+  }
 
   count = @sizes.size
   spec ends = @gap_ends.has
   var pieces = List<Piece>(), start = 0
   while start < count {
     invariant 0 <= start <= count and covers_in_order(pieces, start)
-    invariant if 0 < start < count { ends[start] != ends[start - 1] }
-    invariant if start > 0 { (pieces[pieces.size - 1] is :kept(_)) == ends[start - 1] }
+    invariant if 0 < start < count {
+      ends[start] != ends[start - 1] or @is_cut(start) or @is_cut(start - 1)
+    }
+
+    invariant if start > 0 {
+      (pieces[pieces.size - 1] is :omitted(_)) != ends[start - 1]
+        and (pieces[pieces.size - 1] is :cut(_)) == @is_cut(start - 1)
+    }
+
+    invariant every piece in pieces {
+      if piece is :cut(cut) {
+        cut.at < count and @is_cut(cut.at) and cut.size == @allowed[cut.at]
+      }
+    }
+
     invariant every at in 0..count { shows(pieces, at) == (at < start and ends[at]) }
     invariant pieces.sum(piece => piece_size(piece, @sizes, @marker_sizes))
       == cost_before(ends, @allowed, @marker_sizes, start)
@@ -206,6 +229,7 @@ pub fn Selection.pieces(self) -> List<Piece> {
     var end = start + 1
     while not is_cut and end < count and @has(end) == is_kept and not @is_cut(end) { end += 1 }
     proof run_cost(ends, @allowed, @marker_sizes, start, end)
+    prove is_cut or @allowed[start..end] == @sizes[start..end]
     span = Span { start, end }
     pieces.push(
       if is_cut {
@@ -238,8 +262,28 @@ pub spec fn size_of(is_kept: [Bool], sizes: [Size], marker_sizes: [Size]) -> Int
 // So undoing what was kept brings back the earlier total.
 pub proof fn total_follows_from_history(a: Selection, b: Selection) {
   require a.sizes == b.sizes and a.marker_sizes == b.marker_sizes and a.history == b.history
-  require a.allowed == b.allowed
+  require every at in a.history { a.allowed[at] == b.allowed[at] }
   claim a.total == b.total
+
+  prove a.allowed == b.allowed
+}
+
+// The sizes of omitted items make no difference to the total.
+pub proof fn total_is_size_of(selection: Selection, is_kept: [Bool], sizes: [Size]) {
+  require is_kept.size == selection.sizes.size and sizes.size == is_kept.size
+  require every at in 0..is_kept.size { is_kept[at] == selection.history.has(at) }
+  require every at in selection.history { sizes[at] == selection.allowed[at] }
+  claim selection.total == size_of(is_kept, sizes, selection.marker_sizes)
+
+  prove selection.gap_ends.has == is_kept + [true]
+
+  same_charges(
+    selection.gap_ends.has,
+    sizes,
+    selection.allowed,
+    selection.marker_sizes,
+    sizes.size + 1,
+  )
 }
 
 // The terms below take a Bool for each position, and one past the list, that says whether it's one

@@ -14,11 +14,32 @@ type Level = i128 where -step * step <= it <= step + 1
 
 // Grows the shares, which are in the list's order, until they're whole or the room is used up.
 pub fn share_out(edit shares: List<Share>, room: i128) {
+  proved require room >= 0
+  claim shares.size == old shares.size
+    and every i, share in shares { share.grew_from((old shares)[i]) }
+  claim total_of(shares) <= total_of(old shares) + room
+  claim total_of(shares) == total_of(old shares) + room
+    or every share in shares { share.allowed == share.most }
+
   level = highest_level(shares, room)
 
   // What's left isn't enough to reach the next level, so the earliest get one more unit each.
   var left = room - units_for(shares, level)
-  for edit share in shares {
+  spec spare = left
+  for i in 0..shares.size {
+    invariant shares.size == old shares.size and shares[i..] == (old shares)[i..]
+    invariant every j in 0..i {
+      shares[j].grew_from((old shares)[j]) and shares[j].allowed >= (old shares)[j].size_at(level)
+    }
+
+    invariant 0 <= left <= spare
+    invariant total_of(shares)
+      == total_of(old shares) + needed_for((old shares)[..i], level) + spare - left
+    invariant left == 0
+      or spare - left
+        == needed_for((old shares)[..i], level + 1) - needed_for((old shares)[..i], level)
+
+    edit share = shares[i]
     size = share.size_at(level)
     extra = if left > 0 { share.size_at(level + 1) - size } else { 0 }
     share.allowed = size + extra
@@ -27,9 +48,22 @@ pub fn share_out(edit shares: List<Share>, room: i128) {
 }
 
 fn highest_level(shares: [Share], room: i128) -> Level {
+  proved require room >= 0
+  claim result <= step and needed_for(shares, result) <= room
+  claim result == step or needed_for(shares, result + 1) > room
+
   var low: Level = 0, high: Level = step
-  for share in shares { low = min(low, -step * share.priority) }
+  for i, share in shares {
+    invariant low <= 0 and every earlier in shares[..i] { low <= -step * earlier.priority }
+
+    low = min(low, -step * share.priority)
+  }
+
+  proof sum_bounds(shares, share => share.size_at(low) - share.allowed, 0, 0)
   while low < high {
+    invariant low <= high <= step and needed_for(shares, low) <= room
+    invariant high == step or needed_for(shares, high + 1) > room
+
     middle = high - (high - low) / 2
     if units_for(shares, middle) <= room { low = middle } else { high = middle - 1 }
   }
@@ -39,11 +73,28 @@ fn highest_level(shares: [Share], room: i128) -> Level {
 
 // How much room it takes to bring all of these to a level.
 fn units_for(shares: [Share], level: Level) -> i128 {
+  claim result == needed_for(shares, level) and result >= 0
+
   var units: i128 = 0
-  for share in shares { units += share.size_at(level) - share.allowed }
+  for i, share in shares {
+    invariant units == needed_for(shares[..i], level) and 0 <= units <= i * step
+
+    units += share.size_at(level) - share.allowed
+  }
+
   units
 }
 
 fn Share.size_at(self, level: Level) -> Size {
   Size(min(max(level + step * @priority, @allowed), @most))
+}
+
+spec fn needed_for(shares: [Share], level: Level) -> Int {
+  shares.sum(share => share.size_at(level) - share.allowed)
+}
+
+pub spec fn total_of(shares: [Share]) -> Int { shares.sum(share => share.allowed) }
+
+pub spec fn Share.grew_from(self, earlier: Share) -> Bool {
+  @at == earlier.at and @most == earlier.most and @allowed >= earlier.allowed
 }

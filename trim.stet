@@ -70,13 +70,23 @@ NoSuchCompanion is Shown {
 // any number from 1 to the list's length, once each.
 pub fn trim(items: [Item], budget: Int, marker_size: fn(Size) -> Size) -> List<Piece>
     fails Shortfall | NoSuchCompanion {
-  // Kept items and markers together never exceed the budget.
+  // Kept items and markers together never exceed the budget, and take all of it if any item is cut.
   claim if succeeds {
-    result.sum(piece => match piece {
+    total = result.sum(piece => match piece {
       :kept(span) => items[span.start..span.end].sum(item => item.size)
       :cut(cut) => cut.size
       :omitted(span) => marker_size(span.count())
-    }) <= budget
+    })
+
+    if result.any(piece => piece is :cut(_)) { total == budget } else { total <= budget }
+  }
+
+  claim if succeeds {
+    every piece in result {
+      if piece is :cut(cut) {
+        cut.at < items.size and 0 < items[cut.at].least_size <= cut.size < items[cut.at].size
+      }
+    }
   }
 
   claim if succeeds { covers_in_order(result, items.size) }
@@ -95,7 +105,8 @@ pub fn trim(items: [Item], budget: Int, marker_size: fn(Size) -> Size) -> List<P
     budget < short.needed <= items.sum(item => item.size) and short.missing == short.needed - budget
   }
 
-  // It asks for no more than the required items, their companions and the markers around them take.
+  // It asks for no more than the required items, their companions and the markers around them take,
+  // with each item at its least size.
   spec markers = range_list(0, items.size + 1).map(count => {
     if 0 < count <= items.size { marker_size(count) } else { 0 }
   })
@@ -103,7 +114,8 @@ pub fn trim(items: [Item], budget: Int, marker_size: fn(Size) -> Size) -> List<P
   claim if fails Shortfall(short) { short.needed <= required_size(items, markers) }
 
   claim if succeeds and items.sum(item => item.size) <= budget {
-    every at in 0..items.size { shows(result, at) }
+    (every at in 0..items.size { shows(result, at) })
+      and every piece in result { piece is :kept(_) }
   }
 
   check_companions(items)
@@ -131,11 +143,7 @@ pub fn trim(items: [Item], budget: Int, marker_size: fn(Size) -> Size) -> List<P
     fail Shortfall { needed, missing: needed - budget }
   }
 
-  chosen = plan.add_by_priority(budget)
-  plan.widen_context(chosen, budget)
-
-  // Context can free room, by shrinking a marker.
-  plan.grow(budget)
+  plan.spend(budget)
   pieces = plan.selection.pieces()
   prove every at, item in items {
     if item.is_required { plan.selection.history.has(at) }

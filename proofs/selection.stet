@@ -82,3 +82,47 @@ proof fn run_cost(ends: [Bool], sizes: [Size], marker_sizes: [Size], start: Int,
 
   if end > start + 1 { run_cost(ends, sizes, marker_sizes, start, end - 1) }
 }
+
+proof fn same_charges(ends: [Bool], a: [Size], b: [Size], marker_sizes: [Size], end: Int) {
+  require every at in 0..end {
+    charge(ends, a, marker_sizes, at) == charge(ends, b, marker_sizes, at)
+  }
+
+  claim cost_before(ends, a, marker_sizes, end) == cost_before(ends, b, marker_sizes, end)
+
+  if end > 0 { same_charges(ends, a, b, marker_sizes, end - 1) }
+}
+
+// Changing a kept item's size changes the cost by as much.
+proof fn one_size_differs(
+  ends: [Bool],
+  sizes: [Size],
+  marker_sizes: [Size],
+  at: Int,
+  size: Size,
+  end: Int,
+) {
+  require 0 <= at < sizes.size and at < ends.size and ends[at]
+  claim cost_before(ends, sizes.with_item_at(at, size), marker_sizes, end)
+      - cost_before(ends, sizes, marker_sizes, end)
+    == if at < end { size - sizes[at] } else { 0 }
+
+  if end > 0 {
+    one_size_differs(ends, sizes, marker_sizes, at, size, end - 1)
+  }
+}
+
+proof fn one_kept_size_differs(kept: [Size], sizes: [Size], at: Size, size: Size) {
+  require at < sizes.size and kept.has(at)
+  require every i in 0..kept.size {
+    every j in 0..i { kept[i] != kept[j] }
+  }
+
+  spec changed = sizes.with_item_at(at, size)
+  claim kept.sum(other => changed.get(other) else 0)
+    == kept.sum(other => sizes.get(other) else 0) + size - sizes[at]
+
+  if kept.find(at) is some(i) {
+    sum_differs_at(kept, i, other => changed.get(other) else 0, other => sizes.get(other) else 0)
+  }
+}

@@ -1,0 +1,54 @@
+// Terms and lemmas for how much room some shares would add to a selection.
+
+part of growth
+
+// Whether a share is for a kept item, and would neither shrink it nor take it past its size.
+spec fn is_valid(share: Share, selection: Selection) -> Bool {
+  share.at < selection.sizes.size
+    and selection.history.has(share.at)
+    and selection.allowed[share.at] <= share.allowed
+    and share.most <= selection.sizes[share.at]
+}
+
+spec fn is_fresh(share: Share, selection: Selection) -> Bool {
+  is_valid(share, selection)
+    and share.allowed == selection.allowed[share.at]
+    and share.most == selection.sizes[share.at]
+}
+
+spec fn are_in_order(shares: [Share]) -> Bool {
+  every i in 0..shares.size {
+    every j in 0..i { shares[j].at < shares[i].at }
+  }
+}
+
+spec fn gain_of(shares: [Share], selection: Selection) -> Int {
+  shares.sum(share => share.allowed - (selection.allowed.get(share.at) else 0))
+}
+
+spec fn room_of(batches: [Batch]) -> Int { batches.sum(batch => batch.room) }
+
+spec fn is_shared_out(batch: Batch, selection: Selection) -> Bool {
+  gain_of(batch.shares, selection) <= batch.room
+    and every share in batch.shares { is_valid(share, selection) }
+}
+
+proof fn fresh_gain_nothing(shares: [Share], selection: Selection) {
+  require every share in shares { selection.allowed.get(share.at) == share.allowed }
+  claim gain_of(shares, selection) == 0
+}
+
+proof fn gain_follows_total(a: [Share], b: [Share], selection: Selection) {
+  require a.size == b.size and every i in 0..a.size { a[i].at == b[i].at }
+  claim gain_of(b, selection) - gain_of(a, selection) == total_of(b) - total_of(a)
+
+  if a.size > 0 {
+    gain_follows_total(a[..a.size - 1], b[..b.size - 1], selection)
+  }
+}
+
+proof fn two_more_rooms(batches: [Batch], i: Int) {
+  require 0 <= i and i + 2 <= batches.size
+  claim room_of(batches[..i + 2]) == room_of(batches[..i]) + batches[i].room + batches[i + 1].room
+  claim batches[i].room + batches[i + 1].room <= room_of(batches)
+}
