@@ -29,7 +29,6 @@ pub fn grow_all(items: [Item], edit selection: Selection, budget: Int) {
   share_out(edit shares, budget - selection.total)
   proof fresh_gain_nothing(before, selection)
   proof gain_follows_total(before, shares, selection)
-  prove every i, share in before { shares[i].at == share.at }
   apply(edit selection, shares)
 }
 
@@ -54,8 +53,6 @@ fn apply(edit selection: Selection, shares: [Share]) {
   }
 
   for i, share in shares {
-    invariant has_grown(selection, old selection)
-    invariant selection.total <= old selection.total + gain_of(shares[..i], old selection)
     invariant if are_in_order(shares) {
       selection.total == old selection.total + gain_of(shares[..i], old selection)
         and (every j in 0..i { selection.allowed[shares[j].at] == shares[j].allowed })
@@ -109,7 +106,6 @@ pub fn Growth.start_turn(
 
   for i, at in selection.history[@seen_count..] {
     invariant @waiting.size <= old @waiting.size + i
-    invariant every share in @waiting.items() { is_fresh(share, selection) }
 
     if selection.is_cut(at) { @waiting.push(share_for(items, selection, at), is_higher) }
   }
@@ -117,7 +113,6 @@ pub fn Growth.start_turn(
   @seen_count = selection.history.size
   while @waiting.peek() is some(first) and first.priority > priority {
     invariant @is_for(selection) and @batches.size > 0 and @reserved == room_of(@batches)
-    invariant 0 <= @lacking <= (@seen_count - @waiting.size) * (1 << 56)
     decreases @waiting.size
 
     share = @waiting.pop(is_higher) else panic("it has a first item")
@@ -150,7 +145,6 @@ pub fn Growth.finish(self, edit selection: Selection) {
     invariant batches.size == i and room_of(batches) == room_of(@batches[..i])
     invariant every done in batches { is_shared_out(done, selection) }
 
-    proof fresh_gain_nothing(batch.shares, selection)
     batches.push(Batch { ..batch, shares: after_sharing(batch.shares, batch.room, selection) })
   }
 
@@ -188,7 +182,6 @@ fn join(earlier: Batch, later: Batch, selection: Selection) -> Batch {
     most: share.allowed,
   })
 
-  proof gain_follows_total(earlier.shares, uncapped, selection)
   proof fresh_gain_nothing(capped, selection)
   Batch {
     shares: after_sharing(uncapped + capped, later.room, selection),

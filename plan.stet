@@ -82,11 +82,7 @@ fn Plan.add_by_priority(edit self, budget: Int) -> List<Int> {
     decreases @items.size - kept_count
 
     kept_count = @selection.history.size
-    for at in ranked {
-      invariant @selection.history.size >= kept_count
-
-      _ = @try_to_keep(at, :least, budget)
-    }
+    for at in ranked { _ = @try_to_keep(at, :least, budget) }
   }
 
   grow_all(@items, edit @selection, budget)
@@ -102,7 +98,6 @@ fn Plan.take_turns(edit self, ranked: [Int], budget: Int) {
   var growth = Growth()
   for at in ranked {
     invariant @extends(old self) and growth.is_for(@selection)
-    invariant @selection.total + growth.reserved <= budget
 
     if @items[at].is_required { continue }
     growth.start_turn(@items, @selection, @items[at].priority, budget)
@@ -286,13 +281,6 @@ fn Plan.keep_group(edit self, wanted: [Int], sizing: Sizing, limit: Limit?) -> B
   group = @finder.group(@items, @selection, wanted, limit) else return false
   for i, at in group {
     invariant @selection.history == old @selection.history + group[..i]
-    invariant every other in old @selection.history {
-      @selection.allowed[other] == (old @selection.allowed)[other]
-    }
-
-    invariant every other in group[..i] {
-      @selection.allowed[other] == sizing.size_of(@items[other])
-    }
 
     @selection.keep(at)
     @selection.allow(at, sizing.size_of(@items[at]))

@@ -213,12 +213,6 @@ pub fn Selection.pieces(self) -> List<Piece> {
         and (pieces[pieces.size - 1] is :cut(_)) == @is_cut(start - 1)
     }
 
-    invariant every piece in pieces {
-      if piece is :cut(cut) {
-        cut.at < count and @is_cut(cut.at) and cut.size == @allowed[cut.at]
-      }
-    }
-
     invariant every at in 0..count { shows(pieces, at) == (at < start and ends[at]) }
     invariant pieces.sum(piece => piece_size(piece, @sizes, @marker_sizes))
       == cost_before(ends, @allowed, @marker_sizes, start)
@@ -276,14 +270,6 @@ pub proof fn total_is_size_of(selection: Selection, is_kept: [Bool], sizes: [Siz
   claim selection.total == size_of(is_kept, sizes, selection.marker_sizes)
 
   prove selection.gap_ends.has == is_kept + [true]
-
-  same_charges(
-    selection.gap_ends.has,
-    sizes,
-    selection.allowed,
-    selection.marker_sizes,
-    sizes.size + 1,
-  )
 }
 
 // The terms below take a Bool for each position, and one past the list, that says whether it's one

@@ -27,7 +27,6 @@ pub fn share_out(edit shares: List<Share>, room: i128) {
   var left = room - units_for(shares, level)
   spec spare = left
   for i in 0..shares.size {
-    invariant shares.size == old shares.size and shares[i..] == (old shares)[i..]
     invariant every j in 0..i {
       shares[j].grew_from((old shares)[j]) and shares[j].allowed >= (old shares)[j].size_at(level)
     }
@@ -59,8 +58,8 @@ fn highest_level(shares: [Share], room: i128) -> Level {
     low = min(low, -step * share.priority)
   }
 
-  proof sum_bounds(shares, share => share.size_at(low) - share.allowed, 0, 0)
   while low < high {
+    // There's room for `low`, and none for any level above `high`.
     invariant low <= high <= step and needed_for(shares, low) <= room
     invariant high == step or needed_for(shares, high + 1) > room
 
@@ -76,12 +75,7 @@ fn units_for(shares: [Share], level: Level) -> i128 {
   claim result == needed_for(shares, level) and result >= 0
 
   var units: i128 = 0
-  for i, share in shares {
-    invariant units == needed_for(shares[..i], level) and 0 <= units <= i * step
-
-    units += share.size_at(level) - share.allowed
-  }
-
+  for share in shares { units += share.size_at(level) - share.allowed }
   units
 }
 

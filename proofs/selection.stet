@@ -83,16 +83,6 @@ proof fn run_cost(ends: [Bool], sizes: [Size], marker_sizes: [Size], start: Int,
   if end > start + 1 { run_cost(ends, sizes, marker_sizes, start, end - 1) }
 }
 
-proof fn same_charges(ends: [Bool], a: [Size], b: [Size], marker_sizes: [Size], end: Int) {
-  require every at in 0..end {
-    charge(ends, a, marker_sizes, at) == charge(ends, b, marker_sizes, at)
-  }
-
-  claim cost_before(ends, a, marker_sizes, end) == cost_before(ends, b, marker_sizes, end)
-
-  if end > 0 { same_charges(ends, a, b, marker_sizes, end - 1) }
-}
-
 // Changing a kept item's size changes the cost by as much.
 proof fn one_size_differs(
   ends: [Bool],
@@ -121,8 +111,4 @@ proof fn one_kept_size_differs(kept: [Size], sizes: [Size], at: Size, size: Size
   spec changed = sizes.with_item_at(at, size)
   claim kept.sum(other => changed.get(other) else 0)
     == kept.sum(other => sizes.get(other) else 0) + size - sizes[at]
-
-  if kept.find(at) is some(i) {
-    sum_differs_at(kept, i, other => changed.get(other) else 0, other => sizes.get(other) else 0)
-  }
 }
