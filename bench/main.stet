@@ -1,4 +1,5 @@
 // Times the package on lists of several shapes. Its argument is their length, 50,000 by default.
+// Each is timed as it is, and then with every item able to be cut.
 
 import trim { Item, trim }
 
@@ -22,15 +23,13 @@ fn item_at(shape: Shape, at: Size, count: Size) -> Item {
   }
 }
 
-fn time(shape: Shape, items: [Item], budget: Int) {
+fn time(name: Str, items: [Item], budget: Int) {
   started = Clock.monotonic()
   outcome = "{trim(items, budget, count => "[{count} omitted]".size).size} pieces" catch _ {
     "a shortfall"
   }
 
-  Console.print(
-    "{shape.name}, budget {budget}: {outcome} in {(Clock.monotonic() - started).ms()} ms"
-  )
+  Console.print("{name}, budget {budget}: {outcome} in {(Clock.monotonic() - started).ms()} ms")
 }
 
 fn main() {
@@ -41,6 +40,10 @@ fn main() {
 
   for shape in Shape.all {
     items = List.filled_by(count, at => item_at(shape, at, count))
-    for budget in [2_000, items.sum(item => item.size) / 2] { time(shape, items, budget) }
+    cuttable = items.map(item => Item { ..item, least_size: 8 })
+    for budget in [2_000, items.sum(item => item.size) / 2] {
+      time(shape.name, items, budget)
+      time("{shape.name} with cuts", cuttable, budget)
+    }
   }
 }
