@@ -12,6 +12,8 @@ pub fn grow_all(items: [Item], edit selection: Selection, budget: Int) {
   claim has_grown(selection, old selection) and selection.total <= budget
   claim selection.total == budget or every at in 0..items.size { not selection.is_cut(at) }
 
+  if not selection.was_ever_cut { return }
+
   var shares = List<Share>()
   for at in 0..items.size {
     invariant every share in shares { share.at < at and is_fresh(share, selection) }

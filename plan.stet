@@ -283,7 +283,8 @@ fn Plan.keep_group(edit self, wanted: [Int], sizing: Sizing, limit: Limit?) -> B
     invariant @selection.history == old @selection.history + group[..i]
 
     @selection.keep(at)
-    @selection.allow(at, sizing.size_of(@items[at]))
+    size = sizing.size_of(@items[at])
+    if size < @items[at].size { @selection.allow(at, size) }
   }
 
   true

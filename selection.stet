@@ -11,6 +11,8 @@ pub type Selection {
   pub readonly sizes: List<Size>,
   // The same as `sizes`, except for the kept items that are cut.
   pub readonly allowed: List<Size>,
+  // Until an item is cut, there's no need to look at `allowed`.
+  pub readonly was_ever_cut: Bool = false,
   // The total size of the items before each position.
   offsets: List<i128>,
   // Indexed by the number of omitted items. A gap of none has no marker, so the first is 0.
@@ -37,7 +39,7 @@ pub type Selection {
   }
   claim @history.size <= @sizes.size
   claim every at in 0..=@sizes.size { @offsets[at] == @sizes[..at].sum() }
-  claim @allowed.size == @sizes.size
+  claim @allowed.size == @sizes.size and (@was_ever_cut or @allowed == @sizes)
   claim every at in 0..@sizes.size {
     @allowed[at] <= @sizes[at] and (@gap_ends.has[at] or @allowed[at] == @sizes[at])
   }
@@ -87,8 +89,9 @@ pub fn Selection.has(self, at: Size) -> Bool {
 
 pub fn Selection.is_cut(self, at: Size) -> Bool {
   require at < @sizes.size
+  claim result == (@allowed[at] < @sizes[at])
 
-  @allowed[at] < @sizes[at]
+  @was_ever_cut and @allowed[at] < @sizes[at]
 }
 
 // Returns the gap just before a kept item, if there is one.
@@ -145,6 +148,7 @@ pub fn Selection.allow(edit self, at: Size, size: Size) {
   proof one_size_differs(@gap_ends.has, @allowed, @marker_sizes, at, size, @sizes.size + 1)
   proof one_kept_size_differs(@history, @allowed, at, size)
   @allowed[at] = size
+  if size < @sizes[at] { @was_ever_cut = true }
   proof sum_bounds(@history, kept => @allowed.get(kept) else 0, 0, 1 << 56)
   @item_total += change
   @total += change
@@ -164,7 +168,7 @@ fn Selection.undo_last(edit self) {
   claim every at in @history { @allowed[at] == (old @allowed)[at] }
 
   at = @history[@history.size - 1]
-  @allow(at, @sizes[at])
+  if @is_cut(at) { @allow(at, @sizes[at]) }
   end = @next_gap_end(at)
   spec omitted = @gap_ends.has.with_item_at(at, false)
   proof split_gap(omitted, @allowed, @marker_sizes, at, end)
