@@ -1,9 +1,13 @@
-// Fits a build log of fifty thousand lines into a notification of 600 bytes.
+// Fits a build log of fifty thousand lines into a notification of 600 bytes, and then one whose
+// error is too long for a notification of 400.
 
 import trim { Item, trim }
 
 const notification_bytes = 600
 const cut_ending = "…\n"
+
+// A line that's cut to less than this, with its ending, says too little.
+const least_line_bytes = 60
 
 fn marker(count: Size) -> Text { "[{count.with_noun("line", "lines")} omitted]\n" }
 
@@ -21,6 +25,7 @@ fn describe(lines: [Text]) -> List<Item> {
     if line.starts_with("==") { heading = [at] }
     items.push(Item {
       size: line.size + 1,  // The 1 is for its newline.
+      least_size: least_line_bytes,
       priority: if line.starts_with("error") {
         2
       } else if line.starts_with("warning") {
@@ -71,6 +76,17 @@ fn sample_log() -> List<Text> {
   lines
 }
 
+fn linker_log() -> List<Text> {
+  var lines = List.filled_by(50_000, at => "compiled unit_{at}.c")
+  symbols = List.filled_by(80, number => "‘größe_{number}’").join(", ")
+  lines[0] = "== Compile =="
+  lines[49_990] = "== Link =="
+  lines[49_991] = "error: undefined symbols: {symbols}"
+  lines[49_999] = "Build failed"
+  lines
+}
+
 fn main() {
-  Console.print(shorten(sample_log(), notification_bytes).trim_end())
+  Console.print(shorten(sample_log(), notification_bytes))
+  Console.print(shorten(linker_log(), 400).trim_end())
 }

@@ -23,3 +23,13 @@ test "a cut doesn't split a character" {
   expect cut_short("größer", 7) == "gr…\n"
   expect cut_short("größer", 8) == "grö…\n"
 }
+
+test "an error that's too long is cut to the room that's left" {
+  budget = each(400..420)
+  text = shorten(linker_log(), budget)
+  expect budget - 3 < text.size <= budget
+  expect text.starts_with(
+    "[49,990 lines omitted]\n== Link ==\nerror: undefined symbols: ‘größe_0’, "
+  )
+  expect text.ends_with("…\n[7 lines omitted]\nBuild failed\n")
+}
