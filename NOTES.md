@@ -1,7 +1,7 @@
 # Notes
 
 ## Open questions
-None.
+- **Is one more rare slow case acceptable?** Passed-over items are tried again in rounds, as before, and with least sizes that can take thousands of rounds (README.md, "Speed"). It took 4 to 5 s on 2 of 12,000 logs of 50,000 lines that were drawn to provoke it, where the ticket asks for well under a second. In both, every third line came first, a few lines had companions, and the least size was half a marker. Limiting the rounds would end it, but would change some results, so it's left as it is.
 
 ## Rules that always hold
 1. What I get back, markers included, is never larger than my budget. A cut item takes the size that it's allowed.
