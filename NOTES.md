@@ -1,7 +1,7 @@
 # Notes
 
 ## Open questions
-- **Is one more rare slow case acceptable?** Passed-over items are tried again in rounds, as before, and with least sizes that can take thousands of rounds (README.md, "Speed"). It took 4 to 5 s on 2 of 12,000 logs of 50,000 lines that were drawn to provoke it, where the ticket asks for well under a second. In both, every third line came first, a few lines had companions, and the least size was half a marker. Limiting the rounds would end it, but would change some results, so it's left as it is.
+- **Should an item stop at its ample size even if the room then goes unused?** It doesn't now. The ticket says that it stops competing, but doesn't lift rule 8, and none of its cases has room to spare. So what's left after the context goes back to the cut items: case 1 with a budget of 125 cuts item 3 to 65, and not 60. If the lines beside an error are too long to be context, the error can still fill the notification.
 
 ## Rules that always hold
 1. What I get back, markers included, is never larger than my budget. A cut item takes the size that it's allowed.
@@ -12,6 +12,8 @@
 6. A list that fits comes back whole.
 7. A cut item is allowed at least its least size, and less than its full size. An item with no least size, one of 0, or one that isn't below its size, is never cut.
 8. Nothing is cut while room is left: if any item is cut, the items and markers take exactly my budget.
+9. An item never grows past its ample size into room that a lower priority or the context would use. It only gets what they've left after their turns, and only once every other cut item is whole or has its own ample size.
+10. Ample sizes don't change the sizes that items come in at, or a shortfall. One below the least size counts as the least size. One of 0, one that isn't below the item's size, or one on an item that can't be cut has no effect.
 
 ## Other rules
 - If a list has a companion that doesn't exist, that's reported whatever the budget is, and the first such companion is the one named, going by the list's order and then by that item's `companions`.
@@ -21,3 +23,5 @@
 - A required item or a companion grows when its own priority's turn is over, even if no other item has that priority.
 - Room that an item frees is open to the rest of its priority before any cut item grows into it. Nothing grows between the tries of items that were passed over.
 - Whether a gap is short goes by its items' full sizes.
+- Context that reaches an item that's already cut, such as a companion at its ample size, leaves it cut and goes on past it.
+- If context frees room, an item or a side that has already been refused doesn't get another turn, so that room can take a cut item past its ample size.
