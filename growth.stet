@@ -4,15 +4,18 @@ part proofs/growth
 
 import ./selection { Selection }
 import ./sharing { Share, share_out, total_of }
+import ./sizing { Sizing }
 import ./trim { Item }
 
-// Grows the cut items of every priority, until they're whole or the budget is used up.
-pub fn grow_all(items: [Item], edit selection: Selection, budget: Int) {
+// Grows the cut items of every priority, until they have the sizes that `goal` gives them or the
+// budget is used up.
+pub fn grow_all(items: [Item], edit selection: Selection, goal: Sizing, budget: Int) {
   proved require items.size == selection.sizes.size and selection.total <= budget
   claim has_grown(selection, old selection) and selection.total <= budget
-  claim selection.total == budget or every at in 0..items.size { not selection.is_cut(at) }
+  claim selection.total == budget
+    or every at, item in items { selection.allowed[at] >= goal.size_of(item) }
 
-  if not selection.was_ever_cut { return }
+  if not selection.was_ever_cut or selection.total == budget { return }
 
   var shares = List<Share>()
   for at in 0..items.size {
@@ -24,7 +27,7 @@ pub fn grow_all(items: [Item], edit selection: Selection, budget: Int) {
       }
     }
 
-    if selection.is_cut(at) { shares.push(share_for(items, selection, at)) }
+    if share_for(items, selection, at, goal) is some(share) { shares.push(share) }
   }
 
   spec before = shares
@@ -34,15 +37,14 @@ pub fn grow_all(items: [Item], edit selection: Selection, budget: Int) {
   apply(edit selection, shares)
 }
 
-fn share_for(items: [Item], selection: Selection, at: Size) -> Share {
+// Returns none unless the item is cut to less than the size that `goal` gives it.
+fn share_for(items: [Item], selection: Selection, at: Size, goal: Sizing) -> Share? {
   require at < items.size and at < selection.sizes.size
 
-  Share {
-    at,
-    priority: items[at].priority,
-    allowed: selection.allowed[at],
-    most: selection.sizes[at],
-  }
+  if not selection.is_cut(at) { return none }
+  allowed = selection.allowed[at]
+  most = goal.size_of(items[at])
+  if allowed < most { Share { at, priority: items[at].priority, allowed, most } } else { none }
 }
 
 fn apply(edit selection: Selection, shares: [Share]) {
@@ -67,7 +69,7 @@ fn apply(edit selection: Selection, shares: [Share]) {
   }
 }
 
-// Grows the cut items between one priority's turn and the next.
+// Grows the cut items toward their ample sizes, between one priority's turn and the next.
 //
 // Thousands of turns can each free some room for the same thousands of items. So a turn only
 // reserves the room, and it's all shared out after the last.
@@ -79,7 +81,7 @@ pub type Growth {
   // The cut items that can't grow yet, and those that can.
   waiting: Heap<Share> = Heap(),
   batches: List<Batch> = [Batch {}],
-  // The room that belongs to the items in `batches`, and how much more would make them whole.
+  // The room that belongs to the items in `batches`, and how much more would be ample for them all.
   pub readonly reserved: i128 = 0,
   lacking: i128 = 0,
 }
@@ -109,7 +111,7 @@ pub fn Growth.start_turn(
   for i, at in selection.history[@seen_count..] {
     invariant @waiting.size <= old @waiting.size + i
 
-    if selection.is_cut(at) { @waiting.push(share_for(items, selection, at), is_higher) }
+    if share_for(items, selection, at, :ample) is some(share) { @waiting.push(share, is_higher) }
   }
 
   @seen_count = selection.history.size
@@ -138,7 +140,7 @@ fn is_higher(a: Share, b: Share) -> Bool { a.priority > b.priority }
 // Shares out the room that's reserved. Going through the batches in order would visit the early
 // items again for each one. So each is shared out alone, and then they're joined as in a merge
 // sort.
-pub fn Growth.finish(self, edit selection: Selection) {
+pub fn Growth.finish(self, items: [Item], edit selection: Selection) {
   proved require @is_for(selection)
   claim has_grown(selection, old selection) and selection.total <= old selection.total + @reserved
 
@@ -161,7 +163,7 @@ pub fn Growth.finish(self, edit selection: Selection) {
       invariant every batch in joined { is_shared_out(batch, selection) }
 
       proof two_more_rooms(batches, 2 * i)
-      joined.push(join(batches[2 * i], batches[2 * i + 1], selection))
+      joined.push(join(batches[2 * i], batches[2 * i + 1], items, selection))
     }
 
     batches = joined + batches[2 * joined.size..]
@@ -172,12 +174,13 @@ pub fn Growth.finish(self, edit selection: Selection) {
 
 // Shares out the later batch's room again, among both. What a later item got of it without the
 // earlier ones is the most that it can get with them.
-fn join(earlier: Batch, later: Batch, selection: Selection) -> Batch {
+fn join(earlier: Batch, later: Batch, items: [Item], selection: Selection) -> Batch {
   proved require is_shared_out(earlier, selection) and is_shared_out(later, selection)
   proved require earlier.room + later.room < 1 << 127
   claim is_shared_out(result, selection) and result.room == earlier.room + later.room
 
-  uncapped = earlier.shares.map(share => Share { ..share, most: selection.sizes[share.at] })
+  uncapped =
+    earlier.shares.map(share => Share { ..share, most: Sizing.ample.size_of(items[share.at]) })
   capped = later.shares.map(share => Share {
     ..share,
     allowed: selection.allowed[share.at],

@@ -13,7 +13,7 @@ fn selection_at(items: [Item], allowed: [Size]) -> Selection {
 
 fn grown(items: [Item], allowed: [Size], budget: Int) -> List<Size> {
   var selection = selection_at(items, allowed)
-  grow_all(items, edit selection, budget)
+  grow_all(items, edit selection, :whole, budget)
   selection.allowed
 }
 
@@ -99,6 +99,6 @@ test "reserving room is the same as handing it out at each turn" (seed: u64) {
     expect selection.total + growth.reserved == expected.values().sum()
   }
 
-  growth.finish(edit selection)
+  growth.finish(items, edit selection)
   for at, size in expected { expect selection.allowed[at] == size }
 }

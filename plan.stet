@@ -62,7 +62,10 @@ pub fn Plan.spend(edit self, budget: Int) {
   @widen_context(chosen, budget)
 
   // Context can free room, by shrinking a marker.
-  grow_all(@items, edit @selection, budget)
+  grow_all(@items, edit @selection, :ample, budget)
+
+  // Everything else has had its turn, and nothing stays cut while room is left.
+  grow_all(@items, edit @selection, :whole, budget)
 }
 
 // Adds each item that has a priority and still fits, starting with the highest, and grows those
@@ -85,7 +88,7 @@ fn Plan.add_by_priority(edit self, budget: Int) -> List<Int> {
     for at in ranked { _ = @try_to_keep(at, :least, budget) }
   }
 
-  grow_all(@items, edit @selection, budget)
+  grow_all(@items, edit @selection, :ample, budget)
   ranked.filter(at => @selection.has(at))
 }
 
@@ -105,7 +108,7 @@ fn Plan.take_turns(edit self, ranked: [Int], budget: Int) {
   }
 
   growth.start_turn(@items, @selection, 0, budget)
-  growth.finish(edit @selection)
+  growth.finish(@items, edit @selection)
 }
 
 // Widens the context around the chosen items in rounds, by one item on each side per round. A side

@@ -7,12 +7,12 @@
 // The cut item at position `at`, which may grow from `allowed` to `most`.
 pub data Share { at: Size, priority: Size, allowed: Size, most: Size } where allowed <= most
 
-// No size is larger, so one priority is whole before the next starts to grow.
+// No size is larger, so one priority has its most before the next starts to grow.
 const step: i128 = 1 << 56
 
 type Level = i128 where -step * step <= it <= step + 1
 
-// Grows the shares, which are in the list's order, until they're whole or the room is used up.
+// Grows the shares, which are in the list's order, until each has its most or the room is used up.
 pub fn share_out(edit shares: List<Share>, room: i128) {
   proved require room >= 0
   claim shares.size == old shares.size

@@ -17,6 +17,10 @@ pub data Item {
   // The smallest that it's still worth showing at, including any separator and "…". If this is 0,
   // or isn't below `size`, the item is never cut.
   least_size: Size = 0,
+  // How much of it is enough, including any separator and "…". A cut item only grows past this into
+  // room that nothing else uses. If it's below `least_size`, it counts as that. It has no effect if
+  // it's 0 or isn't below `size`, or if the item can't be cut.
+  ample_size: Size = 0,
   // Higher priorities are added first, and equal ones in the list's order. An item with priority 0
   // is only kept as context, as a companion, or in place of a marker that would be no smaller.
   priority: Size = 0,
