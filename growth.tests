@@ -71,10 +71,15 @@ test "reserving room is the same as handing it out at each turn" (seed: u64) {
   var rng = random.new(seed)
   count = rng.between(1, 40)
   lowest = rng.between(0, count)
-  items = List.filled_by(count, _ => Item {
+  var items = List.filled_by(count, _ => Item {
     size: rng.between(6, 12),
+    least_size: 1,
     priority: rng.between(lowest, count),
   })
+
+  if each(false, true) {
+    for edit item in items { item.ample_size = rng.between(0, 12) }
+  }
 
   var order = List.filled_by(count, at => at)
   rng.shuffle(edit order)
@@ -91,6 +96,9 @@ test "reserving room is the same as handing it out at each turn" (seed: u64) {
     for _ in expected.values().sum()..budget {
       next = expected.keys()
           .filter(other => expected[other] < items[other].size and items[other].priority > turn)
+          .filter(
+            other => items[other].ample_size == 0 or expected[other] < items[other].ample_size
+          )
           .min_by(other => (-items[other].priority, expected[other], other))
         else break
       expected[next] += 1

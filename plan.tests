@@ -39,6 +39,10 @@ test "if no item is smaller than a marker, ruling items out changes nothing" (se
     }
   }
 
+  if can_cut and each(false, true) {
+    for edit item in items { item.ample_size = item.least_size + rng.between(0, 3) }
+  }
+
   budget = rng.between(marker, marker + items.sum(item => item.size))
   hurried = Plan { ..plan_for(items, marker), item_allowance: Allowance(0) }
   expect hurried.finish(budget) == plan_for(items, marker).finish(budget)

@@ -75,10 +75,11 @@ fn Problem.offer(self, edit kept: Kept, at: Int, budget: Int, may_cut: Bool) -> 
 }
 
 // Hands out one unit at a time to the cut items of this priority or higher.
-fn Problem.grow(self, edit kept: Kept, priority: Int, budget: Int) {
+fn Problem.grow(self, edit kept: Kept, priority: Int, budget: Int, past_ample: Bool = false) {
   for _ in @size_of(kept)..budget {
     next = kept.keys()
         .filter(at => kept[at] < @items[at].size and @items[at].priority >= priority)
+        .filter(at => past_ample or @items[at].ample_size == 0 or kept[at] < @items[at].ample_size)
         .min_by(at => (-@items[at].priority, kept[at], at))
       else return
     kept[next] += 1
@@ -142,6 +143,7 @@ fn Problem.plain_choice(self, budget: Int) -> Kept fails Shortfall {
   chosen = required + ranked.filter(at => kept.has(at))
   @add_context(edit kept, chosen, budget)
   @grow(edit kept, 0, budget)
+  @grow(edit kept, 0, budget, past_ample: true)
   kept
 }
 
@@ -208,6 +210,15 @@ fn Problem.with_least_sizes(self, edit rng: random.Rng) -> Problem {
   Problem { ..self, items }
 }
 
+// Some of these are 0, some are below the least size, and some aren't below the item's size.
+fn Problem.with_ample_sizes(self, edit rng: random.Rng) -> Problem {
+  largest = rng.between(1, 12)
+  Problem {
+    ..self,
+    items: @items.map(item => Item { ..item, ample_size: rng.between(0, largest) }),
+  }
+}
+
 test "short lists are trimmed as the plain version does, at every budget" (seed: u64) {
   var rng = random.new(seed)
   for count in 0..=20 {
@@ -239,7 +250,53 @@ test "long lists are cut as the plain version does" (seed: u64) {
   problem.expect_same_choice(rng.between(0, problem.items.sum(item => item.size)))
 }
 
-// This doesn't go by the plain version, so it would also catch a mistake that the two share.
+test "short lists with ample sizes are cut as the plain version does, at every budget" (seed: u64) {
+  var rng = random.new(seed)
+  for count in 0..=12 {
+    problem = random_problem(edit rng, count).with_least_sizes(edit rng).with_ample_sizes(edit rng)
+    for budget in -1..=problem.items.sum(item => item.size) { problem.expect_same_choice(budget) }
+  }
+}
+
+test "long lists with ample sizes are cut as the plain version does" (seed: u64) {
+  var rng = random.new(seed)
+  count = rng.between(60, 200)
+  problem = random_problem(edit rng, count).with_least_sizes(edit rng).with_ample_sizes(edit rng)
+  problem.expect_same_choice(rng.between(0, problem.items.sum(item => item.size)))
+}
+
+// The next two don't go by the plain version, so they would also catch a mistake that it shares.
+test "what a required item has past its ample size never costs another item room" (seed: u64) {
+  var rng = random.new(seed)
+  problem = random_problem(edit rng, 20).with_least_sizes(edit rng).with_ample_sizes(edit rng)
+  at = rng.below(20)
+  ample_size = rng.between(1, 12)
+  var just_ample = copy problem.items
+  just_ample[at] = Item {
+    ..just_ample[at],
+    size: ample_size,
+    least_size: rng.between(1, ample_size),
+    ample_size,
+    is_required: true,
+  }
+
+  var longer = copy just_ample
+  longer[at].size += rng.between(1, 100)
+  for budget in 0..just_ample.sum(item => item.size) {
+    pieces = trim(just_ample, budget, count => problem.markers[count]) catch Shortfall(_) {
+      continue
+    }
+
+    expected = kept_by(just_ample, pieces)
+    kept = kept_by(longer, trim(longer, budget, count => problem.markers[count]))
+    expect kept.keys() == expected.keys()
+    for other, size in expected {
+      item = longer[other]
+      expect kept[other] >= if item.ample_size > 0 { min(size, item.ample_size) } else { size }
+    }
+  }
+}
+
 test "with one marker size and no companions, context has no holes and leaves no room" (seed: u64) {
   var rng = random.new(seed)
   items = random_problem(edit rng, 20).items.map(item => Item { ..item, companions: [] })

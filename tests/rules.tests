@@ -98,6 +98,7 @@ test "at every budget, the result follows the rules or the shortfall is right" (
 test "at every budget, only what may be cut is, and then no room is left" (
   entries: Entries,
   least_sizes: [Small; 9],
+  ample_sizes: [Small; 9],
   markers: Markers,
 ) {
   var items = items_of(entries)
@@ -106,7 +107,12 @@ test "at every budget, only what may be cut is, and then no room is left" (
     items[at].least_size = least_sizes[at]
   }
 
+  // The shortfall is the same with ample sizes as without.
   needed = needed_for(items, markers)
+  if each(false, true) {
+    for at in 0..items.size { items[at].ample_size = ample_sizes[at] }
+  }
+
   for budget in 0..=items.sum(item => item.size) {
     pieces = trim(items, budget, count => markers[count]) catch Shortfall(short) {
       expect budget < needed and short == Shortfall { needed, missing: needed - budget }

@@ -142,3 +142,16 @@ test "thousands of turns each free room for the same lines, and add one to them"
     expect size == if at % 3 == 2 { 4 * huge } else { 6 * huge }
   }
 }
+
+test "fifty thousand lines stop at their ample sizes, and then take what's left in turn" {
+  items = List.filled_by(50_000, at => Item {
+    size: 100 * huge,
+    least_size: huge,
+    ample_size: 2 * huge,
+    priority: 50_000 - at,
+  })
+
+  expect trim(items, (40_000 * 100 + 10_000 * 2) * huge, _ => huge)
+    == [Piece.kept(Span { start: 0, end: 40_000 })]
+      + List.filled_by(10_000, i => Piece.cut(Cut { at: 40_000 + i, size: 2 * huge }))
+}
