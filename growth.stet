@@ -5,13 +5,15 @@ part proofs/growth
 import ./selection { Selection }
 import ./sharing { Share, share_out, total_of }
 import ./sizing { Sizing }
-import ./trim { Item }
+import ./trim { Item, enough }
 
 // Grows the cut items of every priority, until they have the sizes that `goal` gives them or the
 // budget is used up.
 pub fn grow_all(items: [Item], edit selection: Selection, goal: Sizing, budget: Int) {
-  proved require items.size == selection.sizes.size and selection.total <= budget
+  proved require selection.sizes == items.map(item => item.size) and selection.total <= budget
   claim has_grown(selection, old selection) and selection.total <= budget
+  claim if goal is :ample { stays_ample(items, selection, old selection) }
+  claim if old selection.total == budget { selection.allowed == old selection.allowed }
   claim selection.total == budget
     or every at, item in items { selection.allowed[at] >= goal.size_of(item) }
 
@@ -19,10 +21,13 @@ pub fn grow_all(items: [Item], edit selection: Selection, goal: Sizing, budget: 
 
   var shares = List<Share>()
   for at in 0..items.size {
-    invariant every share in shares { share.at < at and is_fresh(share, selection) }
+    invariant every share in shares {
+      share.at < at and is_fresh(share, selection) and share.most == goal.size_of(items[share.at])
+    }
+
     invariant are_in_order(shares)
     invariant every earlier in 0..at {
-      if selection.is_cut(earlier) {
+      if selection.allowed[earlier] < goal.size_of(items[earlier]) {
         any share in shares { share.at == earlier }
       }
     }
@@ -50,6 +55,11 @@ fn share_for(items: [Item], selection: Selection, at: Size, goal: Sizing) -> Sha
 fn apply(edit selection: Selection, shares: [Share]) {
   proved require every share in shares { is_valid(share, selection) }
   claim has_grown(selection, old selection)
+  claim every at in 0..selection.sizes.size {
+    selection.allowed[at] == (old selection).allowed[at]
+      or any share in shares { share.at == at and share.allowed == selection.allowed[at] }
+  }
+
   claim selection.total <= old selection.total + gain_of(shares, old selection)
   claim if are_in_order(shares) {
     selection.total == old selection.total + gain_of(shares, old selection)
@@ -102,9 +112,9 @@ pub fn Growth.start_turn(
   priority: Size,
   budget: Int,
 ) {
-  proved require items.size == selection.sizes.size and @is_for(selection)
+  proved require selection.sizes == items.map(item => item.size) and @is_for(items, selection)
   proved require selection.total + @reserved <= budget
-  claim @is_for(selection) and selection.total + @reserved <= budget
+  claim @is_for(items, selection) and selection.total + @reserved <= budget
 
   if priority == @turn { return }
 
@@ -116,7 +126,7 @@ pub fn Growth.start_turn(
 
   @seen_count = selection.history.size
   while @waiting.peek() is some(first) and first.priority > priority {
-    invariant @is_for(selection) and @batches.size > 0 and @reserved == room_of(@batches)
+    invariant @is_for(items, selection) and @batches.size > 0 and @reserved == room_of(@batches)
     decreases @waiting.size
 
     share = @waiting.pop(is_higher) else panic("it has a first item")
@@ -141,26 +151,30 @@ fn is_higher(a: Share, b: Share) -> Bool { a.priority > b.priority }
 // items again for each one. So each is shared out alone, and then they're joined as in a merge
 // sort.
 pub fn Growth.finish(self, items: [Item], edit selection: Selection) {
-  proved require @is_for(selection)
+  proved require selection.sizes == items.map(item => item.size) and @is_for(items, selection)
   claim has_grown(selection, old selection) and selection.total <= old selection.total + @reserved
+  claim stays_ample(items, selection, old selection)
 
   var batches = List<Batch>()
   for i, batch in @batches {
     invariant batches.size == i and room_of(batches) == room_of(@batches[..i])
-    invariant every done in batches { is_shared_out(done, selection) }
+    invariant every done in batches { is_shared_out(done, items, selection) }
 
-    batches.push(Batch { ..batch, shares: after_sharing(batch.shares, batch.room, selection) })
+    batches.push(Batch {
+      ..batch,
+      shares: after_sharing(batch.shares, batch.room, items, selection),
+    })
   }
 
   while batches.size > 1 {
     invariant batches.size > 0 and room_of(batches) == @reserved
-    invariant every batch in batches { is_shared_out(batch, selection) }
+    invariant every batch in batches { is_shared_out(batch, items, selection) }
     decreases batches.size
 
     var joined = List<Batch>()
     for i in 0..batches.size / 2 {
       invariant joined.size == i and room_of(joined) == room_of(batches[..2 * i])
-      invariant every batch in joined { is_shared_out(batch, selection) }
+      invariant every batch in joined { is_shared_out(batch, items, selection) }
 
       proof two_more_rooms(batches, 2 * i)
       joined.push(join(batches[2 * i], batches[2 * i + 1], items, selection))
@@ -175,9 +189,10 @@ pub fn Growth.finish(self, items: [Item], edit selection: Selection) {
 // Shares out the later batch's room again, among both. What a later item got of it without the
 // earlier ones is the most that it can get with them.
 fn join(earlier: Batch, later: Batch, items: [Item], selection: Selection) -> Batch {
-  proved require is_shared_out(earlier, selection) and is_shared_out(later, selection)
+  proved require selection.sizes == items.map(item => item.size)
+  proved require is_shared_out(earlier, items, selection) and is_shared_out(later, items, selection)
   proved require earlier.room + later.room < 1 << 127
-  claim is_shared_out(result, selection) and result.room == earlier.room + later.room
+  claim is_shared_out(result, items, selection) and result.room == earlier.room + later.room
 
   uncapped =
     earlier.shares.map(share => Share { ..share, most: Sizing.ample.size_of(items[share.at]) })
@@ -189,14 +204,15 @@ fn join(earlier: Batch, later: Batch, items: [Item], selection: Selection) -> Ba
 
   proof fresh_gain_nothing(capped, selection)
   Batch {
-    shares: after_sharing(uncapped + capped, later.room, selection),
+    shares: after_sharing(uncapped + capped, later.room, items, selection),
     room: earlier.room + later.room,
   }
 }
 
-fn after_sharing(shares: [Share], room: i128, selection: Selection) -> List<Share> {
-  proved require room >= 0 and every share in shares { is_valid(share, selection) }
-  claim every share in result { is_valid(share, selection) }
+fn after_sharing(shares: [Share], room: i128, items: [Item], selection: Selection) -> List<Share> {
+  proved require room >= 0
+    and every share in shares { is_valid(share, selection) and stops_at_ample(share, items) }
+  claim every share in result { is_valid(share, selection) and stops_at_ample(share, items) }
   claim gain_of(result, selection) <= gain_of(shares, selection) + room
 
   var in_order = shares.sorted_by(share => share.at)
@@ -214,11 +230,22 @@ pub spec fn has_grown(selection: Selection, earlier: Selection) -> Bool {
     and every at in 0..earlier.sizes.size { selection.allowed[at] >= earlier.allowed[at] }
 }
 
+// Whether each item takes what it did in an earlier selection, or no more than its ample size.
+pub spec fn stays_ample(items: [Item], selection: Selection, earlier: Selection) -> Bool {
+  selection.sizes.size == items.size
+    and earlier.sizes.size == items.size
+    and every at, item in items {
+      selection.allowed[at] == earlier.allowed[at] or selection.allowed[at] <= enough(item)
+    }
+}
+
 // Whether all the items that it has looked at are still as they were in the selection.
-pub spec fn Growth.is_for(self, selection: Selection) -> Bool {
+pub spec fn Growth.is_for(self, items: [Item], selection: Selection) -> Bool {
   @seen_count <= selection.history.size
-    and (every share in @waiting.items() { is_fresh(share, selection) })
+    and (every share in @waiting.items() {
+      is_fresh(share, selection) and stops_at_ample(share, items)
+    })
     and every batch in @batches {
-      every share in batch.shares { is_fresh(share, selection) }
+      every share in batch.shares { is_fresh(share, selection) and stops_at_ample(share, items) }
     }
 }

@@ -2,12 +2,12 @@
 
 import ./allowance { Allowance, small_group }
 import ./companions { Finder, Limit, is_named_earlier, longest_chain }
-import ./growth { Growth, grow_all }
+import ./growth { Growth, grow_all, stays_ample }
 import ./oversize { Oversized }
 import ./required { just_what_must_stay, required_size, smallest, staying }
 import ./selection { Selection, total_follows_from_history, total_is_size_of }
 import ./sizing { Sizing }
-import ./trim { Item, Span, companions_exist }
+import ./trim { Item, Span, companions_exist, enough }
 
 pub type Plan {
   pub readonly items: [Item],
@@ -57,15 +57,29 @@ pub fn Plan.spend(edit self, budget: Int) {
   proved require @selection.total <= budget
   claim @outgrows(old self) and @selection.total <= budget
   claim @selection.total == budget or every at in 0..@items.size { not @selection.is_cut(at) }
+  claim stays_ample(@items, @selection, old @selection)
+    or every at, item in @items { @selection.allowed[at] >= enough(item) }
+
+  @add_all_that_fits(budget)
+
+  // Everything else has had its turn, and nothing stays cut while room is left.
+  grow_all(@items, edit @selection, :whole, budget)
+}
+
+// Adds the items that have a priority, and then the context. No item takes room from them by
+// growing past its ample size.
+fn Plan.add_all_that_fits(edit self, budget: Int) {
+  proved require @selection.total <= budget
+  claim @outgrows(old self) and @selection.total <= budget
+  claim stays_ample(@items, @selection, old @selection)
+  claim @selection.total == budget
+    or every at, item in @items { @selection.allowed[at] >= enough(item) }
 
   chosen = @add_by_priority(budget)
   @widen_context(chosen, budget)
 
   // Context can free room, by shrinking a marker.
   grow_all(@items, edit @selection, :ample, budget)
-
-  // Everything else has had its turn, and nothing stays cut while room is left.
-  grow_all(@items, edit @selection, :whole, budget)
 }
 
 // Adds each item that has a priority and still fits, starting with the highest, and grows those
@@ -74,6 +88,7 @@ pub fn Plan.spend(edit self, budget: Int) {
 fn Plan.add_by_priority(edit self, budget: Int) -> List<Int> {
   proved require @selection.total <= budget
   claim @outgrows(old self) and @selection.total <= budget
+  claim stays_ample(@items, @selection, old @selection)
   claim every at in result { 0 <= at < @items.size }
 
   ranked = by_importance(@items)
@@ -97,10 +112,11 @@ fn Plan.add_by_priority(edit self, budget: Int) -> List<Int> {
 fn Plan.take_turns(edit self, ranked: [Int], budget: Int) {
   proved require @selection.total <= budget and every at in ranked { 0 <= at < @items.size }
   claim @outgrows(old self) and @selection.total <= budget
+  claim stays_ample(@items, @selection, old @selection)
 
   var growth = Growth()
   for at in ranked {
-    invariant @extends(old self) and growth.is_for(@selection)
+    invariant @extends(old self) and growth.is_for(@items, @selection)
 
     if @items[at].is_required { continue }
     growth.start_turn(@items, @selection, @items[at].priority, budget)
@@ -340,11 +356,13 @@ pub spec fn Plan.outgrows(self, earlier: Plan) -> Bool {
     }
 }
 
-// The same, with nothing grown.
+// The same, with nothing grown, and nothing new that's cut to more than its ample size.
 pub spec fn Plan.extends(self, earlier: Plan) -> Bool {
-  @outgrows(earlier) and every at in earlier.selection.history {
-    @selection.allowed[at] == earlier.selection.allowed[at]
-  }
+  @outgrows(earlier)
+    and stays_ample(@items, @selection, earlier.selection)
+    and every at in earlier.selection.history {
+      @selection.allowed[at] == earlier.selection.allowed[at]
+    }
 }
 
 pub spec fn has_companions(items: [Item], kept: [Size]) -> Bool {

@@ -93,6 +93,16 @@ pub fn trim(items: [Item], budget: Int, marker_size: fn(Size) -> Size) -> List<P
     }
   }
 
+  // No item is cut to more than its ample size while another is cut to less than its own.
+  claim if succeeds {
+    (every piece in result {
+      if piece is :cut(cut) { cut.size <= enough(items[cut.at]) }
+    })
+      or every piece in result {
+        if piece is :cut(cut) { cut.size >= enough(items[cut.at]) }
+      }
+  }
+
   claim if succeeds { covers_in_order(result, items.size) }
   claim if succeeds {
     every at, item in items {
@@ -147,8 +157,23 @@ pub fn trim(items: [Item], budget: Int, marker_size: fn(Size) -> Size) -> List<P
     fail Shortfall { needed, missing: needed - budget }
   }
 
+  prove every at, item in items {
+    if plan.selection.is_cut(at) { plan.selection.allowed[at] <= enough(item) }
+  }
+
   plan.spend(budget)
   pieces = plan.selection.pieces()
+  spec all_have_enough = every at, item in items { plan.selection.allowed[at] >= enough(item) }
+  prove every piece in pieces {
+    if piece is :cut(cut) {
+      if all_have_enough {
+        cut.size >= enough(items[cut.at])
+      } else {
+        cut.size <= enough(items[cut.at])
+      }
+    }
+  }
+
   prove every at, item in items {
     if item.is_required { plan.selection.history.has(at) }
   }
@@ -198,6 +223,12 @@ pub spec fn shows(pieces: [Piece], at: Int) -> Bool {
   any piece in pieces {
     piece is not :omitted(_) and piece.span().start <= at < piece.span().end
   }
+}
+
+// An item's ample size as it counts, or its full size if that has no effect.
+pub spec fn enough(item: Item) -> Size {
+  if item.ample_size == 0 or item.least_size == 0 { return item.size }
+  min(max(item.ample_size, item.least_size), item.size)
 }
 
 pub spec fn companions_exist(items: [Item]) -> Bool {

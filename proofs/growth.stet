@@ -11,9 +11,11 @@ spec fn is_valid(share: Share, selection: Selection) -> Bool {
 }
 
 spec fn is_fresh(share: Share, selection: Selection) -> Bool {
-  is_valid(share, selection)
-    and share.allowed == selection.allowed[share.at]
-    and share.most == selection.sizes[share.at]
+  is_valid(share, selection) and share.allowed == selection.allowed[share.at]
+}
+
+spec fn stops_at_ample(share: Share, items: [Item]) -> Bool {
+  share.at < items.size and share.most <= enough(items[share.at])
 }
 
 spec fn are_in_order(shares: [Share]) -> Bool {
@@ -28,9 +30,9 @@ spec fn gain_of(shares: [Share], selection: Selection) -> Int {
 
 spec fn room_of(batches: [Batch]) -> Int { batches.sum(batch => batch.room) }
 
-spec fn is_shared_out(batch: Batch, selection: Selection) -> Bool {
+spec fn is_shared_out(batch: Batch, items: [Item], selection: Selection) -> Bool {
   gain_of(batch.shares, selection) <= batch.room
-    and every share in batch.shares { is_valid(share, selection) }
+    and every share in batch.shares { is_valid(share, selection) and stops_at_ample(share, items) }
 }
 
 proof fn fresh_gain_nothing(shares: [Share], selection: Selection) {
