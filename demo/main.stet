@@ -9,6 +9,9 @@ const cut_ending = "…\n"
 // A line that's cut to less than this, with its ending, says too little.
 const least_line_bytes = 60
 
+// This much of a long line is enough, and the lines around it are then more use than the rest.
+const ample_line_bytes = 100
+
 fn marker(count: Size) -> Text { "[{count.with_noun("line", "lines")} omitted]\n" }
 
 // `first_bytes` stops before a character that doesn't fit, so this may take a little less than
@@ -26,6 +29,7 @@ fn describe(lines: [Text]) -> List<Item> {
     items.push(Item {
       size: line.size + 1,  // The 1 is for its newline.
       least_size: least_line_bytes,
+      ample_size: ample_line_bytes,
       priority: if line.starts_with("error") {
         2
       } else if line.starts_with("warning") {

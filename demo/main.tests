@@ -25,11 +25,24 @@ test "a cut doesn't split a character" {
 }
 
 test "an error that's too long is cut to the room that's left" {
-  budget = each(400..420)
+  budget = each(140..160)
   text = shorten(linker_log(), budget)
   expect budget - 3 < text.size <= budget
   expect text.starts_with(
     "[49,990 lines omitted]\n== Link ==\nerror: undefined symbols: ‘größe_0’, "
   )
   expect text.ends_with("…\n[7 lines omitted]\nBuild failed\n")
+}
+
+test "with more room, a long error leaves it to the lines around it" {
+  budget = each(400..420)
+  text = shorten(linker_log(), budget)
+  expect budget - 3 < text.size <= budget
+  expect text.contains("compiled unit_49989.c\n== Link ==\nerror: undefined symbols: ‘größe_0’, ")
+  expect text.contains("…\ncompiled unit_49992.c\n")
+  expect text.ends_with("compiled unit_49998.c\nBuild failed\n")
+
+  // It only takes more than its ample size if that's too little for another line.
+  error = text.lines().first_where(line => line.starts_with("error")) else panic("it's there")
+  expect ample_line_bytes - 3 < error.size + 1 < ample_line_bytes + "compiled unit_49986.c\n".size
 }
