@@ -1,5 +1,5 @@
 // Times the package on lists of several shapes. Its argument is their length, 50,000 by default.
-// Each is timed as it is, and then with every item able to be cut.
+// Each is timed as it is, then with every item able to be cut, and then with ample sizes too.
 
 import trim { Item, trim }
 
@@ -41,9 +41,11 @@ fn main() {
   for shape in Shape.all {
     items = List.filled_by(count, at => item_at(shape, at, count))
     cuttable = items.map(item => Item { ..item, least_size: 8 })
+    with_ample = cuttable.map(item => Item { ..item, ample_size: 16 })
     for budget in [2_000, items.sum(item => item.size) / 2] {
       time(shape.name, items, budget)
       time("{shape.name} with cuts", cuttable, budget)
+      time("{shape.name} with ample sizes", with_ample, budget)
     }
   }
 }
