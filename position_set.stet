@@ -30,12 +30,15 @@ pub fn PositionSet.add(edit self, at: Size) {
   @used_blocks.add(at / block_size)
 }
 
-pub fn PositionSet.remove(edit self, at: Size) {
+// `next` is the set's next position after `at`. If it's in the same block, that saves a search.
+pub fn PositionSet.remove(edit self, at: Size, next: Size?) {
   require at < @has.size
+  proved require if next is some(later) { at < later < @has.size and @has[later] }
   claim @has == (old @has).with_item_at(at, false)
 
   @has[at] = false
   block = at / block_size
+  if next is some(later) and later / block_size == block { return }
   if first_in_block(@has, block * block_size) is none { @used_blocks.remove(block) }
 }
 

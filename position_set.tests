@@ -13,7 +13,7 @@ test "it finds the same next position as a plain set" (steps: List<Step>) {
         model.add(positions[pick])
       }
       :remove(pick) => {
-        set.remove(positions[pick])
+        set.remove(positions[pick], next: model.filter(at => at > positions[pick]).keys().min())
         _ = model.swap_remove(positions[pick])
       }
     }

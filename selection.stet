@@ -176,7 +176,7 @@ fn Selection.undo_last(edit self) {
   before = @gap_before[at]
   after = @gap_before[end]
   whole = before + 1 + after
-  @gap_ends.remove(at)
+  @gap_ends.remove(at, next: end)
   @gap_before[end] = whole
   _ = @history.pop()
   proof sum_bounds(@history, kept => @allowed.get(kept) else 0, 0, 1 << 56)
