@@ -37,7 +37,7 @@ step 999 ok
 ```
 With a budget of 140, the error is whole, and "step 998 ok" is added as context.
 
-[demo/main.stet](demo/main.stet) fits a log of 50,000 lines into 600 bytes, and cuts a long linker error to fit 400.
+[demo/main.stet](demo/main.stet) fits a log of 50,000 lines into 600 bytes, and one with a long linker error into 400. Its lines have an ample size of 100 bytes, so the error is cut to about that, and the lines around it show what was running.
 
 ## The call
 `trim(items, budget, marker_size)` returns a list of pieces. `:kept(span)` and `:omitted(span)` are for the positions `span.start..span.end`. `:cut(cut)` is for the one item at `cut.at`, which you cut to no more than `cut.size`. It counts as kept, and takes that size from the budget. The package never sees your data, so sizes can be bytes, rows, tokens or anything else that adds up. `marker_size` gives the size of the marker for a number of omitted items, as in `_ => 1` for a marker that takes one row.
@@ -46,6 +46,7 @@ With a budget of 140, the error is whole, and "step 998 ok" is added as context.
 |-|-|-|
 | `size` | | What it takes from the budget, with any separator. |
 | `least_size` | 0 | The smallest that it's still worth showing at, with any separator and "…". If this is 0, or isn't below `size`, the item is never cut, so every item can have the same one. |
+| `ample_size` | 0 | How much of it is enough, with any separator and "…". Once cut, it only grows past this into room that nothing else uses. One below `least_size` counts as `least_size`. It has no effect if it's 0 or isn't below `size`, or if the item can't be cut, so every item can have the same one. |
 | `priority` | 0 | Higher goes first. Leave ordinary items at 0, so that they can serve as context. |
 | `is_required` | false | It has to stay. |
 | `companions` | none | The positions of items that have to be there if this one is. It's one-way, and may be circular. |
@@ -61,12 +62,13 @@ A list that fits comes back whole. Otherwise it keeps:
 2. **The items that have a priority,** from the highest down, with ties in the list's order. Each comes in at its least size, or is passed over. When all of one priority have had their turn, the cut items of that priority or higher grow.
 3. **The items that were passed over,** if they now fit at their least sizes. Then all cut items grow, including those of priority 0.
 4. **Context** around the items from 1 to 3, in rounds of one item before and one after each, starting with the required ones and then by priority. A side stops at the first item that doesn't fit. If 1 to 3 kept nothing, it grows inward from the list's start and end. If context frees room, all cut items grow once more.
+5. **More of the cut items,** past their ample sizes, if any room is still left. So nothing is cut while there's room to spare.
 
-**Growing** hands out the unused budget as if one unit at a time. Each goes to the cut item with the highest priority, then the smallest allowed size, then the earliest position. A required item or a companion grows by its own priority. An item that reaches its full size is part of an ordinary kept stretch.
+**Growing** hands out the unused budget as if one unit at a time. Each goes to the cut item with the highest priority, then the smallest allowed size, then the earliest position. A required item or a companion grows by its own priority. In 2 to 4, any item that has reached its ample size stops competing: the others go on growing, and the lower priorities and the context get what's left. An item that reaches its full size is part of an ordinary kept stretch.
 
 An item that doesn't fit even at its least size is passed over without a report, so mark it as required if you'd rather have a shortfall. Priority 0 means "only as context": if every item has a priority, the list's first items take the room, and an error gets no context.
 
-Every item brings its companions, which get no context of their own. When a gap beside a newly kept item is no larger than its marker, the gap's items are kept instead, unless their companions would make the total larger. Context, the items that fill a gap, and the new companions of either come whole or not at all. Other companions come in at their least sizes.
+Every item brings its companions, which get no context of their own. When a gap beside a newly kept item is no larger than its marker, the gap's items are kept instead, unless their companions would make the total larger. Context, the items that fill a gap, and the new companions of either come whole or not at all, whatever their ample sizes. Other companions come in at their least sizes.
 
 It doesn't search every combination. If items have companions, or markers vary in size, there can be one that would fit where `trim` reports a shortfall, or passes an item over and shows context instead. That's rare, but the difference can be large if the items in many short gaps share a companion that isn't kept. Mark such a companion as required.
 
@@ -78,6 +80,7 @@ For every list, budget and set of marker sizes, the call ends without a panic.
 If it succeeds:
 - Kept items and markers together never exceed the budget, and take exactly the budget if any item is cut.
 - A cut item is allowed at least its least size, and less than its full size. An item with no least size below its size is never cut.
+- No item is cut to more than its ample size while another is cut to less than its own. For an item without one, that's its full size.
 - Every required item is kept, and no item appears without its companions. Any of these may be cut.
 - The pieces run through the list in order, and the kept items, whole or cut, plus the omitted counts equal its length. Two markers are never side by side.
 - A list that fits comes back whole.
@@ -87,7 +90,7 @@ If it fails:
 - After a shortfall, a budget of `needed` or more succeeds, and any smaller one fails. `missing` is `needed` less the budget.
 - `needed` is no more than the whole list takes, and no more than the required items, their companions and their markers take, with each item at its least size. So with valid companions, the call succeeds whenever either of those fits.
 
-Two steps of how it chooses are proved by themselves. The ranking has the required items first, and goes by priority and then by the list's order. And trying an item, growing, or widening the context never pushes out or shrinks one that's already in.
+Three steps of how it chooses are proved by themselves. The ranking has the required items first, and goes by priority and then by the list's order. Trying an item, growing, or widening the context never pushes out or shrinks one that's already in. And when 1 to 4 are done, no item is cut to more than its ample size.
 
 ### Where the proofs stop
 - They take `marker_size` to return, and to give the same size for the same count. They don't cover running out of memory, or how long a call takes.
@@ -97,12 +100,13 @@ Two steps of how it chooses are proved by themselves. The ranking has the requir
 ## What's only tested
 - **Which other items get in:** that they take their turns in the ranked order, that one is only passed over if it doesn't fit, how context widens, and that short gaps are filled. The proofs would allow a result with just the required items and their companions. [tests/model.tests](tests/model.tests) compares the choice with a plain version of "How it chooses", on generated lists of up to 200 items.
 - **Which items are cut, and to what sizes:** when they grow, which of them gets the room, and that context and short gaps come whole. The same plain version checks those, handing out one unit at a time.
+- **That the lower priorities and the context get the room** that an item leaves at its ample size. The plain version checks that too. So does a test that doesn't use it, in which what a required item has past its ample size never costs another item room.
 - **The shortcuts:** that the first changes nothing with one marker size and no size or least size smaller than that, and that generated logs of 20,000 lines from several jobs are trimmed within a test's time limit.
 - **That no selection does better,** with one marker size, no companions and nothing to cut. The shortfall and the choice of priority items match the best of all selections, on generated lists of up to nine items.
 - The failures' messages, and that `marker_size` is only asked once for each count from 1 to the list's length.
 
 ## Speed
-[bench/main.stet](bench/main.stet) times several shapes of list. A log of 50,000 lines takes about 10 ms, and up to 0.2 s if every line has a priority. A million lines take 0.1 to 6 s. If several jobs share the log, and each line needs an earlier one from its own job, 50,000 lines take up to 2 s and a million take 25 s. Growing the cut items adds up to 0.2 s for 50,000 lines, even if their sizes are huge and each has a different priority.
+[bench/main.stet](bench/main.stet) times several shapes of list. A log of 50,000 lines takes about 10 ms, and up to 0.2 s if every line has a priority. A million lines take 0.1 to 6 s. If several jobs share the log, and each line needs an earlier one from its own job, 50,000 lines take up to 2 s and a million take about 30 s. Growing the cut items adds up to 0.2 s for 50,000 lines, even if their sizes are huge and each has a different priority.
 
 The slowest case known is thousands of items that each need the same large, scattered group of companions, with a budget that holds the group but not one of them as well. That took 9 s for 20,000 items, and grows with the number of those items times the group's size.
 
