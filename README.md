@@ -80,20 +80,25 @@ For every list, budget and set of marker sizes, the call ends without a panic.
 If it succeeds:
 - Kept items and markers together never exceed the budget, and take exactly the budget if any item is cut.
 - A cut item is allowed at least its least size, and less than its full size. An item with no least size below its size is never cut.
-- No item is cut to more than its ample size while another is cut to less than its own. For an item without one, that's its full size.
+- A cut item is only past its ample size if every other cut item has reached its own. A cut item with no ample size counts as not having reached it.
 - Every required item is kept, and no item appears without its companions. Any of these may be cut.
 - The pieces run through the list in order, and the kept items, whole or cut, plus the omitted counts equal its length. Two markers are never side by side.
 - A list that fits comes back whole.
 
 If it fails:
 - `NoSuchCompanion` is reported exactly when there's such a companion, and names the first one.
-- After a shortfall, a budget of `needed` or more succeeds, and any smaller one fails. `missing` is `needed` less the budget.
+- After a shortfall, the same call succeeds with a budget of `needed` or more, and fails with any less. `missing` is `needed` less the budget.
 - `needed` is no more than the whole list takes, and no more than the required items, their companions and their markers take, with each item at its least size. So with valid companions, the call succeeds whenever either of those fits.
 
-Three steps of how it chooses are proved by themselves. The ranking has the required items first, and goes by priority and then by the list's order. Trying an item, growing, or widening the context never pushes out or shrinks one that's already in. And when 1 to 4 are done, no item is cut to more than its ample size.
+While it chooses:
+- The items are ranked with the required ones first, then by priority, and then in the list's order.
+- Trying an item, growing, or widening the context never pushes out or shrinks an item that's already in.
+- No cut item is past its ample size before step 5 of "How it chooses".
 
 ### Where the proofs stop
-- They take `marker_size` to return, and to give the same size for the same count. They don't cover running out of memory, or how long a call takes.
+- The rules on ample sizes only cover items that are still cut. That an item doesn't pass its ample size too early by growing all the way to its full size is only tested.
+- `needed` is the least budget that `trim` accepts. A selection that it doesn't try may fit in less.
+- The proofs take `marker_size` to return, and to give the same size for the same count. They don't cover running out of memory, or how long a call takes.
 - They assume the claims of Stet's own libraries, a few of which, such as one about sorting, aren't proved.
 - `stet add` says that the package has 5 loops that may not terminate, because it doesn't run the proofs. `stet prove deps` does, and a program that has `must terminate` and `must not panic` can call `trim`.
 
