@@ -461,3 +461,45 @@ test "context goes on past a companion that's cut to its ample size" {
   items[4] = Item { size: 100, least_size: 5, ample_size: 20 }
   expect trim(items, 53, _ => 3) == [omitted(0, 2), kept(2, 4), cut_to(4, 20), kept(5, 6)]
 }
+
+// Five items, and then 21 required ones with a short gap between each two. The gaps all need item
+// 4, so they stay until the context brings it, and filling them then frees 150.
+fn before_short_gaps(first: [Item]) -> List<Item> {
+  first + List.filled_by(41, i => {
+    if i % 2 == 0 {
+      Item { size: 20, is_required: true }
+    } else {
+      Item { size: 1, companions: [4] }
+    }
+  })
+}
+
+test "an item that was passed over gets the room that context frees, before one with its ample size" {
+  var items = before_short_gaps(items_sized([1_000, 500, 50, 500, 30]))
+  items[0] = Item { size: 1_000, least_size: 20, ample_size: 40, priority: 2 }
+  items[2].priority = 1
+  expect trim(items, 710, _ => 10)
+    == [cut_to(0, 170), omitted(1, 2), kept(2, 3), omitted(3, 4), kept(4, 46)]
+}
+
+test "an item that was passed over gets the room that context frees, when nothing is cut" {
+  var items = before_short_gaps(items_sized([40, 500, 50, 500, 30]))
+  items[0].priority = 2
+  items[2].priority = 1
+  expect trim(items, 710, _ => 10)
+    == [kept(0, 1), omitted(1, 2), kept(2, 3), omitted(3, 4), kept(4, 46)]
+}
+
+test "a side that had stopped gets the room that context frees, before an item with its ample size" {
+  var items = before_short_gaps(items_sized([1_000, 50, 500, 500, 30]))
+  items[0] = Item { size: 1_000, least_size: 20, ample_size: 40, priority: 2, is_required: true }
+  expect trim(items, 710, _ => 10) == [cut_to(0, 180), kept(1, 2), omitted(2, 4), kept(4, 46)]
+}
+
+test "between two priorities, a cut item grows without waiting for one that was passed over" {
+  var items = items_sized([20, 100, 20, 6, 100])
+  for at in [0, 2] { items[at].is_required = true }
+  items[1] = Item { size: 100, least_size: 4, priority: 1 }
+  items[3].priority = 2
+  expect trim(items, 60, _ => 10) == [kept(0, 1), cut_to(1, 10), kept(2, 3), omitted(3, 5)]
+}
