@@ -3,6 +3,7 @@
 
 import random
 import trim { Item, Piece, Shortfall, trim }
+import ./room { random_call }
 
 // `markers` has a size for each count, from 0 to the list's length.
 data Problem { items: List<Item>, markers: List<Size> }
@@ -95,11 +96,11 @@ fn Problem.by_priority(self, is_wanted: fn(Item) -> Bool) -> List<Int> {
 
 data Side { from: Int, step: Int, is_open: Bool = true }
 
-fn Problem.add_context(self, edit kept: Kept, chosen: [Int], budget: Int) {
+fn Problem.add_context(self, edit kept: Kept, chosen: [Int], from_ends: Bool, budget: Int) {
   var sides = List<Side>()
   for from in chosen { sides += [Side { from, step: -1 }, Side { from, step: 1 }] }
-  if chosen.is_empty() {
-    sides = [Side { from: -1, step: 1 }, Side { from: @items.size, step: -1 }]
+  if from_ends {
+    sides += [Side { from: -1, step: 1 }, Side { from: @items.size, step: -1 }]
   }
 
   for distance in 1..=@items.size {
@@ -110,6 +111,14 @@ fn Problem.add_context(self, edit kept: Kept, chosen: [Int], budget: Int) {
         and not chosen.has(at)
         and @offer(edit kept, at, budget, may_cut: false)
     }
+  }
+}
+
+fn Problem.try_again(self, edit kept: Kept, ranked: [Int], budget: Int) {
+  for _ in ranked {
+    before = copy kept
+    for at in ranked { _ = @offer(edit kept, at, budget, may_cut: true) }
+    if kept == before { break }
   }
 }
 
@@ -133,16 +142,18 @@ fn Problem.plain_choice(self, budget: Int) -> Kept fails Shortfall {
     @grow(edit kept, priority, budget)
   }
 
-  for _ in ranked {
-    before = copy kept
-    for at in ranked { _ = @offer(edit kept, at, budget, may_cut: true) }
-    if kept == before { break }
+  @try_again(edit kept, ranked, budget)
+  @grow(edit kept, 0, budget)
+  from_ends = kept.is_empty()
+  @add_context(edit kept, required + ranked.filter(at => kept.has(at)), from_ends, budget)
+  loop {
+    count = kept.size
+    @try_again(edit kept, ranked, budget)
+    @grow(edit kept, 0, budget)
+    @add_context(edit kept, required + ranked.filter(at => kept.has(at)), from_ends, budget)
+    if kept.size == count { break }
   }
 
-  @grow(edit kept, 0, budget)
-  chosen = required + ranked.filter(at => kept.has(at))
-  @add_context(edit kept, chosen, budget)
-  @grow(edit kept, 0, budget)
   @grow(edit kept, 0, budget, past_ample: true)
   kept
 }
@@ -263,6 +274,14 @@ test "long lists with ample sizes are cut as the plain version does" (seed: u64)
   count = rng.between(60, 200)
   problem = random_problem(edit rng, count).with_least_sizes(edit rng).with_ample_sizes(edit rng)
   problem.expect_same_choice(rng.between(0, problem.items.sum(item => item.size)))
+}
+
+test "lists in which items often free room are trimmed as the plain version does" (seed: u64) {
+  var rng = random.new(seed)
+  for count in 1..=40 {
+    call = random_call(edit rng, count)
+    Problem { items: call.items, markers: call.markers }.expect_same_choice(call.budget)
+  }
 }
 
 // The next two don't go by the plain version, so they would also catch a mistake that it shares.
