@@ -1,18 +1,18 @@
 # Notes
 
 ## Open questions
-- **Should an item stop at its ample size even if the room then goes unused?** It doesn't now. The ticket says that it stops competing, but doesn't lift rule 8, and none of its cases has room to spare. So what's left after the context goes back to the cut items: case 1 with a budget of 125 cuts item 3 to 65, and not 60. If the lines beside an error are too long to be context, the error can still fill the notification.
+None.
 
 ## Rules that always hold
 1. What I get back, markers included, is never larger than my budget. A cut item takes the size that it's allowed.
 2. Every item that I marked as required is there, whole or cut. If they can't fit at their least sizes, I'm told how much room is missing. With that much more the call succeeds, and with any less it doesn't.
 3. No item appears without its companions, or without theirs. Any of them may be cut.
 4. My items stay in order, and the kept items, whole or cut, plus the markers' counts add up to my list's length.
-5. Items get their turn from the highest priority down, and context comes last. Once an item is in, nothing pushes it out or shrinks it.
+5. Items get their first turn from the highest priority down, and context comes last. Once an item is in, nothing pushes it out or shrinks it.
 6. A list that fits comes back whole.
 7. A cut item is allowed at least its least size, and less than its full size. An item with no least size, one of 0, or one that isn't below its size, is never cut.
 8. Nothing is cut while room is left: if any item is cut, the items and markers take exactly my budget.
-9. An item never grows past its ample size into room that a lower priority or the context would use. It only gets what they've left after their turns, and only once every other cut item is whole or has its own ample size.
+9. An item never grows past its ample size into room that a lower priority or the context would use. It only gets what they've left once another turn would add no item, and only once every other cut item is whole or has its own ample size.
 10. Ample sizes don't change the sizes that items come in at, or a shortfall. One below the least size counts as the least size. One of 0, one that isn't below the item's size, or one on an item that can't be cut has no effect.
 
 ## Other rules
@@ -24,4 +24,6 @@
 - Room that an item frees is open to the rest of its priority before any cut item grows into it. Nothing grows between the tries of items that were passed over.
 - Whether a gap is short goes by its items' full sizes.
 - Context that reaches an item that's already cut, such as a companion at its ample size, leaves it cut and goes on past it.
-- If context frees room, an item or a side that has already been refused doesn't get another turn, so that room can take a cut item past its ample size.
+- Each turn of the context starts again beside its items, so the nearest lines go first, and one that got in late catches up with the others.
+- An item with a priority has context of its own from the next turn on, however it got in, even as another item's context.
+- Context that began at the list's two ends goes on in later turns, after that of any items which got in late.

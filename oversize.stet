@@ -9,8 +9,13 @@ import ./sizing { Sizing }
 import ./trim { Item, companions_exist }
 
 // `is_seen` is all false between searches.
-pub type Oversized { pub readonly is_known: List<Bool>, is_seen: List<Bool> }
-  claim @is_seen.size == @is_known.size
+pub type Oversized {
+  pub readonly is_known: List<Bool>,
+  // Those that are only known to be too large when they and their companions come whole.
+  known_whole: List<Size> = [],
+  is_seen: List<Bool>,
+}
+  claim @is_seen.size == @is_known.size and every at in @known_whole { at < @is_known.size }
 
 // An item on a search's path, how many of its companions are done, and the size that had been seen
 // before it. Whatever has been seen since is something that the item needs.
@@ -22,15 +27,25 @@ pub fn Oversized.new(count: Size) -> Oversized {
   Oversized { is_known: List.filled(count, false), is_seen: List.filled(count, false) }
 }
 
-pub fn Oversized.add(edit self, at: Size) {
+pub fn Oversized.add(edit self, at: Size, sizing: Sizing) {
   require at < @is_known.size
   claim @is_known.size == old @is_known.size
 
+  if sizing is :whole and not @is_known[at] { @known_whole.push(at) }
   @is_known[at] = true
 }
 
+// Forgets the items that were too large whole. They may fit at their least sizes, or whole once a
+// companion has come in at its own.
+pub fn Oversized.forget_whole(edit self) {
+  claim @is_known.size == old @is_known.size
+
+  for at in @known_whole { @is_known[at] = false }
+  @known_whole.clear()
+}
+
 // `start` is an omitted item. On later calls, what's kept must stay kept and not shrink, the budget
-// mustn't leave more room, and `sizing` mustn't go back from `:whole` to `:least`.
+// mustn't leave more room, and `sizing` may only go back from `:whole` after `forget_whole`.
 pub fn Oversized.has(
   edit self,
   items: [Item],
@@ -65,14 +80,14 @@ pub fn Oversized.has(
     // Going on to twice the room settles half of a chain's walked items, and not just its first.
     next = if size <= 2 * room { items[visit.at].companions.get(visit.done) } else { none }
     companion = next else {
-      if size - visit.size_before > room { @is_known[visit.at] = true }
+      if size - visit.size_before > room { @add(visit.at, sizing) }
       continue
     }
 
     path.push(Visit { ..visit, done: visit.done + 1 })
     if selection.has(companion) { continue }
     if @is_known[companion] {
-      for earlier in path { @is_known[earlier.at] = true }
+      for earlier in path { @add(earlier.at, sizing) }
       break
     }
 

@@ -15,8 +15,7 @@ fn needs_of(items: [Item], start: Size) -> Set<Int> {
 
 test "what it remembers never changes an answer" (
   entries: [Entry; 6],
-  starts: List<Position>,
-  whole_from: Position,
+  starts: List<(Position, Bool)>,
 ) {
   items = entries.map(entry => Item {
     size: entry.size,
@@ -27,8 +26,9 @@ test "what it remembers never changes an answer" (
   for budget in 0..30 {
     var oversized = Oversized(6), kept = Set<Int>()
     var selection = Selection(items.map(item => item.size), List.filled(7, 0))
-    for i, start in starts {
-      sizing: Sizing = if i < whole_from { :least } else { :whole }
+    for (start, is_whole) in starts {
+      sizing: Sizing = if is_whole { :whole } else { :least }
+      if not is_whole { oversized.forget_whole() }
       if kept.has(start) { continue }
       with_start = kept.union(needs_of(items, start))
       added = with_start.difference(kept).keys()
@@ -50,7 +50,7 @@ test "what it remembers never changes an answer" (
 test "an item that it's told of rules out those that need it, unless it's been kept after all" {
   items = [Item { size: 1 }, Item { size: 1, companions: [0] }, Item { size: 1, companions: [1] }]
   var oversized = Oversized(3), selection = Selection([1, 1, 1], [0, 0, 0, 0])
-  oversized.add(0)
+  oversized.add(0, :least)
   is_kept = each(false, true)
   if is_kept { selection.keep(0) }
   expect oversized.has(items, selection, 2, :whole, 100) == not is_kept

@@ -75,36 +75,24 @@ fn Plan.add_all_that_fits(edit self, budget: Int) {
   claim @selection.total == budget
     or every at, item in @items { @selection.allowed[at] >= enough(item) }
 
-  chosen = @add_by_priority(budget)
-  @widen_context(chosen, budget)
-
-  // Context can free room, by shrinking a marker.
-  grow_all(@items, edit @selection, :ample, budget)
-}
-
-// Adds each item that has a priority and still fits, starting with the highest, and grows those
-// that are cut. Returns the items that are kept for their own sake, starting with the most
-// important.
-fn Plan.add_by_priority(edit self, budget: Int) -> List<Int> {
-  proved require @selection.total <= budget
-  claim @outgrows(old self) and @selection.total <= budget
-  claim stays_ample(@items, @selection, old @selection)
-  claim every at in result { 0 <= at < @items.size }
-
   ranked = by_importance(@items)
-  var kept_count = @selection.history.size
   @take_turns(ranked, budget)
 
-  // Keeping an item can shrink a marker, so one that was passed over may fit on a later pass.
-  while @selection.history.size > kept_count {
-    decreases @items.size - kept_count
+  // Context can free room, by shrinking a marker, so all that was refused then gets another turn.
+  var from_ends = false
+  loop {
+    decreases @items.size - @selection.history.size
 
+    @retry_passed_over(ranked, budget)
+    grow_all(@items, edit @selection, :ample, budget)
+
+    // With no item to widen around, the list's two ends are more use to a reader than a lone
+    // marker.
     kept_count = @selection.history.size
-    for at in ranked { _ = @try_to_keep(at, :least, budget) }
+    if kept_count == 0 { from_ends = true }
+    @widen_context(ranked.filter(at => @selection.has(at)), from_ends, budget)
+    if @selection.history.size == kept_count { break }
   }
-
-  grow_all(@items, edit @selection, :ample, budget)
-  ranked.filter(at => @selection.has(at))
 }
 
 // Tries each of the ranked items once. After each priority, the cut items of that one or higher
@@ -127,16 +115,30 @@ fn Plan.take_turns(edit self, ranked: [Int], budget: Int) {
   growth.finish(@items, edit @selection)
 }
 
+// Keeping an item can shrink a marker, so one that was passed over may fit on a later pass.
+fn Plan.retry_passed_over(edit self, ranked: [Int], budget: Int) {
+  proved require @selection.total <= budget and every at in ranked { 0 <= at < @items.size }
+  claim @extends(old self) and @selection.total <= budget
+
+  loop {
+    decreases @items.size - @selection.history.size
+
+    kept_count = @selection.history.size
+    for at in ranked { _ = @try_to_keep(at, :least, budget) }
+    if @selection.history.size == kept_count { break }
+  }
+}
+
 // Widens the context around the chosen items in rounds, by one item on each side per round. A side
 // stops at the first item that doesn't fit, so that context has no holes.
-fn Plan.widen_context(edit self, chosen: [Int], budget: Int) {
+fn Plan.widen_context(edit self, chosen: [Int], from_ends: Bool, budget: Int) {
   proved require every at in chosen { 0 <= at < @items.size }
   claim @extends(old self)
   claim if old @selection.total <= budget { @selection.total <= budget }
 
   // A side also stops at another chosen item, whose own context goes on from there.
   is_chosen = Set.of(chosen)
-  var edges = first_edges(chosen, @items.size)
+  var edges = first_edges(chosen, from_ends, @items.size)
   spec var rounds = 0
   while not edges.is_empty() {
     invariant every edge in edges { 0 <= steps_left(edge, @items.size) <= @items.size - rounds }
@@ -154,6 +156,8 @@ fn Plan.widen_context(edit self, chosen: [Int], budget: Int) {
     edges = growing
     spec rounds += 1
   }
+
+  @oversized.forget_whole()
 }
 
 // How many items a side could take before it reaches an end of the list.
@@ -161,16 +165,17 @@ spec fn steps_left(edge: Edge, count: Int) -> Int {
   if edge.step == 1 { count - edge.next } else { edge.next + 1 }
 }
 
-// With no item to widen around, the list's two ends are more use to a reader than a lone marker.
-fn first_edges(chosen: [Int], count: Size) -> List<Edge> {
+fn first_edges(chosen: [Int], from_ends: Bool, count: Size) -> List<Edge> {
   proved require every at in chosen { 0 <= at < count }
   claim every edge in result { 0 <= steps_left(edge, count) <= count }
 
-  if chosen.is_empty() {
-    return [Edge { next: 0, step: 1 }, Edge { next: count - 1, step: -1 }]
+  var edges =
+    chosen.flat_map(at => [Edge { next: at - 1, step: -1 }, Edge { next: at + 1, step: 1 }])
+  if from_ends {
+    edges += [Edge { next: 0, step: 1 }, Edge { next: count - 1, step: -1 }]
   }
 
-  chosen.flat_map(at => [Edge { next: at - 1, step: -1 }, Edge { next: at + 1, step: 1 }])
+  edges
 }
 
 // Keeps an item and its companions if the total then fits, and says whether the item is kept.
@@ -204,12 +209,12 @@ fn Plan.rule_out(edit self, at: Size, sizing: Sizing, budget: Int) {
   require at < @items.size
   claim @extends(old self) and @selection.history == old @selection.history
 
-  @oversized.add(at)
+  @oversized.add(at, sizing)
   group = @finder.group(@items, @selection, [at], limit: none) else panic("there's no limit")
   chain = longest_chain(@items, group)
   var links = 1
   while links < chain.size and not @would_fit(chain[links], sizing, budget) {
-    @oversized.add(chain[links])
+    @oversized.add(chain[links], sizing)
     links *= 2
   }
 }

@@ -503,3 +503,25 @@ test "between two priorities, a cut item grows without waiting for one that was 
   items[3].priority = 2
   expect trim(items, 60, _ => 10) == [kept(0, 1), cut_to(1, 10), kept(2, 3), omitted(3, 5)]
 }
+
+test "an item that gets in late has context of its own" {
+  var items = before_short_gaps(items_sized([500, 45, 50, 500, 30]))
+  items[2].priority = 1
+  expect trim(items, 670, _ => 10) == [omitted(0, 1), kept(1, 3), omitted(3, 4), kept(4, 46)]
+}
+
+// Item 0 is refused as context, before item 4 frees any room.
+test "an item that's too large to be context can still get in late, cut short" {
+  var items = before_short_gaps(items_sized([5_000, 20, 500, 500, 30]))
+  items[0] = Item { size: 5_000, least_size: 50, priority: 1 }
+  items[1] = Item { size: 20, priority: 2, is_required: true }
+  expect trim(items, 690, _ => 10) == [cut_to(0, 190), kept(1, 2), omitted(2, 4), kept(4, 46)]
+}
+
+// Item 0 frees 3, which lets item 3 in. Item 4 frees 3 more, which item 1 needs.
+test "context from the list's ends goes on after an item gets in late" {
+  var items = items_sized([0, 8, 99, 4, 0, 99, 99, 99])
+  items[3].priority = 1
+  expect trim(items, 26, count => 3 * count + 1)
+    == [kept(0, 2), omitted(2, 3), kept(3, 5), omitted(5, 8)]
+}
