@@ -155,3 +155,33 @@ test "fifty thousand lines stop at their ample sizes, and then take what's left 
     == [Piece.kept(Span { start: 0, end: 40_000 })]
       + List.filled_by(10_000, i => Piece.cut(Cut { at: 40_000 + i, size: 2 * huge }))
 }
+
+// Each item outranks those before it, and needs some of the `reach` just before it. They're drawn
+// as in the owner's cases.
+fn latest_first(count: Size, size: Size, companion_count: Size, reach: Int) -> List<Item> {
+  var items = List<Item>(), x = 1
+  for at in 0..count {
+    var companions = List<Int>()
+    for _ in 0..companion_count {
+      x = x * 48_271 % 2_147_483_647
+      companions.push(max(at - 1 - x % reach, 0))
+    }
+
+    items.push(Item { size, priority: at + 1, companions })
+  }
+
+  items
+}
+
+fn first_only(kept: Size, count: Size) -> List<Piece> {
+  [:kept(Span { start: 0, end: kept }), :omitted(Span { start: kept, end: count })]
+}
+
+test "tokens that each need an earlier one use the whole budget, however many there are" {
+  count = each(1_100, 3_000, 50_000)
+  expect trim(latest_first(count, 1, 1, 9), 1_000, _ => 20) == first_only(980, count)
+}
+
+test "so do short lines with a long marker" {
+  expect trim(latest_first(50_000, 10, 1, 9), 20_000, _ => 120) == first_only(1_988, 50_000)
+}
