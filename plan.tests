@@ -1,6 +1,7 @@
 // These start with an allowance used up, so that the shortcuts are taken on short lists too.
 
 import random
+import ./tests/room { Call, call_with, random_call }
 import ./trim { Piece }
 
 fn plan_for(items: [Item], marker: Size) -> Plan {
@@ -60,4 +61,48 @@ test "with no allowance, a gap is filled if it needs 16 companions, but not if i
   var plan = Plan { ..plan_for(items, 3), gap_allowance: Allowance(-10_000) }
   plan.keep_required()
   expect plan.selection.has(0) == (companion_count == 16)
+}
+
+// Most items need one of the few before them, so the groups are large enough for the shortcuts. A
+// marker is often many times an item's size.
+fn random_chains(edit rng: random.Rng, count: Size) -> Call {
+  reach = rng.between(1, 6)
+  largest = rng.between(1, 8)
+  is_latest_first = rng.below(2) == 0
+  items = List.filled_by(count, at => Item {
+    size: rng.between(1, largest),
+    least_size: rng.between(0, 3),
+    ample_size: rng.between(0, 6),
+    priority: if rng.below(8) == 0 { 0 } else if is_latest_first { at } else { rng.below(9) },
+    companions: if rng.below(80) == 0 { [] } else { [max(at - rng.between(1, reach), 0)] },
+  })
+
+  base = rng.between(0, 30)
+  slope = rng.between(0, 2)
+  budget = rng.between(base, base + items.sum(item => item.size))
+  call_with(items, budget, omitted => base + omitted * slope / 4)
+}
+
+test "whatever shortcuts are taken, no item with a priority is left out if it would fit" (
+  seed: u64,
+) {
+  var rng = random.new(seed)
+  for count in 20..=200 by 20 {
+    call = if rng.below(3) == 0 {
+      random_call(edit rng, count)
+    } else {
+      random_chains(edit rng, count)
+    }
+
+    var plan = Plan {
+      ..Plan(call.items, call.markers),
+      item_allowance: Allowance(0),
+      gap_allowance: Allowance(rng.between(-1_000, 1_000)),
+    }
+
+    plan.keep_required()
+    if plan.selection.total > call.budget { continue }
+    plan.spend(call.budget)
+    call.expect_no_priority_left_out(plan.selection.pieces())
+  }
 }

@@ -7,6 +7,12 @@ import trim { Item, Piece, Shortfall, Span, trim }
 // `markers` has a size for each count from 0, which has no marker, to the list's length.
 pub data Call { items: List<Item>, budget: Int, markers: List<Size> }
 
+pub fn call_with(take items: List<Item>, budget: Int, marker_size: fn(Size) -> Size) -> Call {
+  markers: List<Size> =
+    List.filled_by(items.size + 1, count => if count == 0 { 0 } else { marker_size(count) })
+  Call { items, budget, markers }
+}
+
 pub fn Call.pieces(self) -> List<Piece> { trim(@items, @budget, count => @markers[count]) }
 
 // The room that's unused, or that items took past their ample sizes.
@@ -91,11 +97,8 @@ pub fn random_call(edit rng: random.Rng, count: Size) -> Call {
   base = rng.between(0, 6)
   slope = rng.between(0, 4)
   spread = rng.between(0, 4)
-  markers: List<Size> = List.filled_by(count + 1, omitted => {
-    if omitted == 0 { 0 } else { base + omitted * slope / 2 + rng.between(0, spread) }
-  })
-
-  Call { items, budget: rng.between(0, items.sum(item => item.size)), markers }
+  budget = rng.between(0, items.sum(item => item.size))
+  call_with(items, budget, omitted => base + omitted * slope / 2 + rng.between(0, spread))
 }
 
 test "no item with a priority is left out if it would fit" (seed: u64) {

@@ -2,6 +2,7 @@
 
 import random
 import trim { Cut, Item, Piece, Shortfall, Span, trim }
+import ./room { call_with }
 
 // Two jobs write to a log in turns, and each line needs the line before it from the same job. The
 // first job's lines take 30, and the second's take each of `other_sizes` in rotation.
@@ -75,38 +76,14 @@ fn random_log(edit rng: random.Rng, count: Size, ranking: Ranking, shortest: Siz
   items
 }
 
-// Whether each item is kept, with a true at each end, so that the item at `at` is at `at + 1`.
-fn padded_selection(pieces: [Piece]) -> List<Bool> {
-  var is_kept: List<Bool> = [true]
-  for piece in pieces { is_kept.grow_by(piece.span().count(), piece is :kept(_)) }
-  is_kept + [true]
-}
-
 test "any long log of several jobs is trimmed in time, and not by giving up early" (seed: u64) {
   var rng = random.new(seed)
   marker = 15
   shortest = if rng.below(2) == 0 { 1 } else { marker + 1 }
   items = random_log(edit rng, 20_000, Ranking.all[rng.below(Ranking.all.size)], shortest)
   budget = items.sum(item => item.size) * rng.between(1, 9) / 10
-  pieces = trim(items, budget, _ => marker) catch Shortfall(_) { return }
-
-  // A gap that's smaller than its marker can make room after an item has had its turn.
-  if shortest <= marker { return }
-
-  // No item with a priority is left out although it has its companions, and would fit.
-  is_kept = padded_selection(pieces)
-  room = budget - pieces.sum(piece => match piece {
-    :kept(span) => items[span.start..span.end].sum(item => item.size)
-    :cut(cut) => cut.size
-    :omitted(_) => marker
-  })
-
-  for at, item in items {
-    if is_kept[at + 1] or item.priority == 0 { continue }
-    if item.companions.any(companion => not is_kept[companion + 1]) { continue }
-    new_markers = [at, at + 2].count(beside => not is_kept[beside]) - 1
-    expect item.size + new_markers * marker > room
-  }
+  call = call_with(items, budget, _ => marker)
+  call.expect_no_priority_left_out(call.pieces() catch Shortfall(_) { return })
 }
 
 const huge = 1_000_000_000
