@@ -14,10 +14,12 @@ None.
 8. Nothing is cut while room is left: if any item is cut, the items and markers take exactly my budget.
 9. An item never grows past its ample size into room that a lower priority or the context would use. It only gets what they've left once another turn would add no item, and only once every other cut item is whole or has its own ample size.
 10. Ample sizes don't change the sizes that items come in at, or a shortfall. One below the least size counts as the least size. One of 0, one that isn't below the item's size, or one on an item that can't be cut has no effect.
+11. However long my list is, an item that has a priority and whose companions are all in is never omitted if it would fit, at its least size, in the room that's unused or that cut items took past their ample sizes.
+12. The same call always gives the same result.
 
 ## Other rules
 - If a list has a companion that doesn't exist, that's reported whatever the budget is, and the first such companion is the one named, going by the list's order and then by that item's `companions`.
-- The shortcuts depend on a count of work and not on the clock, so the same call always gives the same result.
+- The shortcuts depend on a count of work, and not on the clock.
 - A side of an item's context also stops at another item that's kept for its own sake, whose own context goes on from there.
 - Short gaps are tried in the order that the items beside them were added, with the gap before an item first. That can decide which is filled when their items have companions.
 - A required item or a companion grows when its own priority's turn is over, even if no other item has that priority.

@@ -185,7 +185,8 @@ fn Plan.try_to_keep(edit self, at: Size, sizing: Sizing, budget: Int) -> Bool {
   claim if old @selection.total <= budget { @selection.total <= budget }
 
   if @selection.has(at) { return true }
-  if @oversized.has(@items, @selection, at, sizing, budget) { return false }
+  is_ruled_out = @oversized.has(@items, @selection, at, sizing, budget)
+  if is_ruled_out and not @may_fit_alone(at, sizing, budget) { return false }
 
   kept_count = @selection.history.size
   @keep_and_fill(at, sizing)
@@ -202,9 +203,19 @@ fn Plan.try_to_keep(edit self, at: Size, sizing: Sizing, budget: Int) -> Bool {
   false
 }
 
-// Gives up on an item that didn't fit, and so on all that need it. It does the same for the items
-// that are 1, 2, 4 and more links down its chain until one fits, so that a few tries settle a
-// chain.
+// Whether an omitted item has its companions in, and there may be room for it. No shortcut applies
+// to such an item.
+fn Plan.may_fit_alone(self, at: Size, sizing: Sizing, budget: Int) -> Bool {
+  proved require at < @items.size and not @selection.history.has(at)
+
+  item = @items[at]
+  item.companions.all(companion => companion == at or @selection.has(companion))
+    and @selection.total + sizing.size_of(item) + @selection.best_change_around(at) <= budget
+}
+
+// Gives up on an item that didn't fit, and so on all that need it, until their companions are in.
+// It does the same for the items that are 1, 2, 4 and more links down its chain until one fits, so
+// that a few tries settle a chain.
 fn Plan.rule_out(edit self, at: Size, sizing: Sizing, budget: Int) {
   require at < @items.size
   claim @extends(old self) and @selection.history == old @selection.history

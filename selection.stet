@@ -119,6 +119,18 @@ pub fn Selection.marker_saves_room(self, gap: Span) -> Bool {
   @marker_sizes[gap.count()] < @offsets[gap.end] - @offsets[gap.start]
 }
 
+// How much keeping an omitted item would change what the rest of its gap takes, if each side then
+// had its marker or its items, whichever is smaller. This doesn't count any companions.
+pub fn Selection.best_change_around(self, at: Size) -> i128 {
+  require at < @sizes.size and not @has(at)
+
+  end = @next_gap_end(at)
+  start = end - @gap_before[end]
+  before = min(@marker_sizes[at - start], @offsets[at] - @offsets[start])
+  after = min(@marker_sizes[end - at - 1], @offsets[end] - @offsets[at + 1])
+  before + after - @marker_sizes[end - start]
+}
+
 // Keeps an omitted item whole, which splits its gap in two.
 pub fn Selection.keep(edit self, at: Size) {
   require at < @sizes.size and not @has(at)
