@@ -162,3 +162,10 @@ test "tokens that each need an earlier one use the whole budget, however many th
 test "so do short lines with a long marker" {
   expect trim(latest_first(50_000, 10, 1, 9), 20_000, _ => 120) == first_only(1_988, 50_000)
 }
+
+test "two hundred thousand targets that each need two earlier ones are trimmed in time" {
+  set_time_limit(30s)
+  pieces = trim(latest_first(200_000, 1, 2, 1_000), 160_000, _ => 1)
+  expect pieces.sum(piece => if piece is :kept(span) { span.count() } else { 1 }) == 160_000
+  expect pieces.any(piece => piece is :kept(span) and span.end > 170_000)
+}
