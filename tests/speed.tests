@@ -169,3 +169,21 @@ test "two hundred thousand targets that each need two earlier ones are trimmed i
   expect pieces.sum(piece => if piece is :kept(span) { span.count() } else { 1 }) == 160_000
   expect pieces.any(piece => piece is :kept(span) and span.end > 170_000)
 }
+
+// In each of these, thousands of items need groups that are nearly as large as the budget.
+test "long lists are trimmed in time however many companions their items need, and from how far" {
+  set_time_limit(60s)
+  (count, companion_count, reach, size, marker) = each(
+    (200_000, 3, 1_000, 1, 1),
+    (200_000, 2, 10_000, 1, 0),
+    (100_000, 2, 1_000, 1, 20),
+    (100_000, 2, 1_000, 10, 12),
+  )
+
+  call = call_with(latest_first(count, size, companion_count, reach), count * size / 2, _ => marker)
+  pieces = call.pieces()
+  call.expect_no_priority_left_out(pieces)
+
+  // Giving up on the large groups would keep just the list's first half, or less.
+  expect pieces.any(piece => piece is :kept(span) and span.end > count / 2)
+}
