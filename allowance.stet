@@ -13,6 +13,11 @@ pub type Allowance { left: Int }
 
 pub fn Allowance.new(count: Int = full_allowance) -> Allowance { Allowance { left: count } }
 
+// Ruling items out has to come first, since it loses less.
+pub fn Allowance.for_searches(item_count: Size) -> Allowance {
+  Allowance(10 * full_allowance + small_group * item_count)
+}
+
 pub fn Allowance.is_used_up(self) -> Bool { @left <= 0 }
 
 // The work that uses it up can overdraw it. Any more isn't counted.

@@ -14,6 +14,8 @@ pub type Oversized {
   // Those that are only known to be too large when they and their companions come whole.
   known_whole: List<Size> = [],
   is_seen: List<Bool>,
+  // How many items the latest search saw.
+  pub readonly last_count: Size = 0,
 }
   claim @is_seen.size == @is_known.size and every at in @known_whole { at < @is_known.size }
 
@@ -100,6 +102,7 @@ pub fn Oversized.has(
   }
 
   for at in seen { @is_seen[at] = false }
+  @last_count = seen.size
   @is_known[start]
 }
 

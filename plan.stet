@@ -17,6 +17,10 @@ pub type Plan {
   // For items that turn out not to fit, and for gaps that turn out not to be worth filling.
   item_allowance: Allowance = Allowance(),
   gap_allowance: Allowance = Allowance(),
+  // For all the work on large groups that don't fit, which ruling items out may not save. The
+  // context has its own, so that it can still use the room if no item with a priority fits.
+  search_allowance: Allowance,
+  context_allowance: Allowance,
 }
   claim @selection.sizes == @items.map(item => item.size) and @finder.is_found.size == @items.size
   claim @oversized.is_known.size == @items.size
@@ -34,7 +38,14 @@ pub fn Plan.new(items: [Item], take marker_sizes: List<Size>) -> Plan {
   claim result.selection.history.is_empty()
 
   selection = Selection(items.map(item => item.size), marker_sizes)
-  Plan { items, finder: Finder(items.size), oversized: Oversized(items.size), selection }
+  Plan {
+    items,
+    finder: Finder(items.size),
+    oversized: Oversized(items.size),
+    selection,
+    search_allowance: Allowance.for_searches(items.size),
+    context_allowance: Allowance.for_searches(items.size),
+  }
 }
 
 // Keeps the required items and their companions at their least sizes, whatever they cost.
@@ -102,17 +113,46 @@ fn Plan.take_turns(edit self, ranked: [Int], budget: Int) {
   claim @outgrows(old self) and @selection.total <= budget
   claim stays_ample(@items, @selection, old @selection)
 
-  var growth = Growth()
-  for at in ranked {
+  var growth = Growth(), resume_at: Int? = none
+  for i, at in ranked {
     invariant @extends(old self) and growth.is_for(@items, @selection)
 
     if @items[at].is_required { continue }
     growth.start_turn(@items, @selection, @items[at].priority, budget)
-    _ = @try_to_keep(at, :least, Int(budget - growth.reserved))
+    unreserved = Int(budget - growth.reserved)
+
+    // The first time that large groups are given up on, they start again at one that fits.
+    if @search_allowance.is_used_up() and resume_at is none {
+      resume_at = i + @find_large_fit(ranked[i..], unreserved)
+    }
+
+    if resume_at == i { @search_allowance = Allowance.for_searches(@items.size) }
+    _ = @try_to_keep(at, :least, unreserved)
   }
 
   growth.start_turn(@items, @selection, 0, budget)
   growth.finish(@items, edit @selection)
+}
+
+// Returns the index of an early item that needs a large group and would fit, or `ranked.size` if it
+// finds none. It only tries a few, supposing that those after one that fits will fit too.
+fn Plan.find_large_fit(edit self, ranked: [Int], budget: Int) -> Size {
+  proved require every at in ranked { 0 <= at < @items.size }
+  claim @extends(old self) and @selection.history == old @selection.history
+
+  var large = List<Size>()
+  for i, at in ranked {
+    if not @oversized.is_known[at] and @needs_large_group(at) { large.push(i) }
+  }
+
+  // The steps double until one fits, and then halve.
+  var low = 0, high = large.size
+  while low < high {
+    middle = min(2 * low, (low + high) / 2)
+    if @would_fit(ranked[large[middle]], :least, budget) { high = middle } else { low = middle + 1 }
+  }
+
+  large.get(low) else ranked.size
 }
 
 // Keeping an item can shrink a marker, so one that was passed over may fit on a later pass.
@@ -185,8 +225,7 @@ fn Plan.try_to_keep(edit self, at: Size, sizing: Sizing, budget: Int) -> Bool {
   claim if old @selection.total <= budget { @selection.total <= budget }
 
   if @selection.has(at) { return true }
-  is_ruled_out = @oversized.has(@items, @selection, at, sizing, budget)
-  if is_ruled_out and not @may_fit_alone(at, sizing, budget) { return false }
+  if @is_ruled_out(at, sizing, budget) and not @may_fit_alone(at, sizing, budget) { return false }
 
   kept_count = @selection.history.size
   @keep_and_fill(at, sizing)
@@ -196,11 +235,37 @@ fn Plan.try_to_keep(edit self, at: Size, sizing: Sizing, budget: Int) -> Bool {
   @selection.undo_to(kept_count)
   if wasted > small_group {
     @item_allowance.spend(wasted)
+    @searches(sizing).spend(wasted)
     if @item_allowance.is_used_up() { @rule_out(at, sizing, budget) }
   }
 
   proof total_follows_from_history(@selection, old @selection)
   false
+}
+
+// Whether an omitted item is too large, or it would take too long to find out.
+fn Plan.is_ruled_out(edit self, at: Size, sizing: Sizing, budget: Int) -> Bool {
+  require at < @items.size
+  claim @extends(old self) and identical(@selection, old @selection)
+
+  if @oversized.is_known[at] { return true }
+  if @searches(sizing).is_used_up() and @needs_large_group(at) { return true }
+  if not @oversized.has(@items, @selection, at, sizing, budget) { return false }
+  if @oversized.last_count > small_group { @searches(sizing).spend(@oversized.last_count) }
+  true
+}
+
+fn Plan.searches(self, sizing: Sizing) -> edit Allowance {
+  if sizing is :whole { @context_allowance } else { @search_allowance }
+}
+
+// Whether an item needs more than a few companions that aren't in yet, counting theirs.
+fn Plan.needs_large_group(edit self, at: Size) -> Bool {
+  require at < @items.size
+  claim @extends(old self) and identical(@selection, old @selection)
+
+  limit = Limit { size: i128.max_value(), count: 1 + small_group }
+  @finder.group(@items, @selection, [at], limit) is none
 }
 
 // Whether an omitted item has its companions in, and there may be room for it. No shortcut applies
@@ -237,6 +302,7 @@ fn Plan.would_fit(edit self, at: Size, sizing: Sizing, budget: Int) -> Bool {
   kept_count = @selection.history.size
   @keep_and_fill(at, sizing)
   fits = @selection.total <= budget
+  @searches(sizing).spend(@selection.history.size - kept_count)
   @selection.undo_to(kept_count)
   fits
 }

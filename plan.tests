@@ -63,6 +63,30 @@ test "with no allowance, a gap is filled if it needs 16 companions, but not if i
   expect plan.selection.has(0) == (companion_count == 16)
 }
 
+// Items of size 10 that each need the one before, and then one that's too large to keep.
+fn chain_of(count: Size) -> List<Item> {
+  List.filled_by(count, at => Item { size: 10, companions: [max(at - 1, 0)] })
+    + [Item { size: 9_999 }]
+}
+
+test "with no allowance for searches, an item gets in if it needs 16 companions, but not 17" {
+  companion_count = each(16, 17)
+  var plan = Plan { ..plan_for(chain_of(20), 3), search_allowance: Allowance(0) }
+  expect plan.try_to_keep(companion_count, :least, 500) == (companion_count == 16)
+
+  // The context's allowance is its own.
+  expect plan.try_to_keep(companion_count, :whole, 500)
+}
+
+test "when the allowance for searches runs out, large groups start again at the first that fits" {
+  var items = chain_of(100)
+  for at in 0..100 { items[at].priority = at + 1 }
+  fitting = each(18..=100)
+  var plan = Plan { ..plan_for(items, 3), search_allowance: Allowance(0) }
+  plan.take_turns(by_importance(items), 10 * fitting + 3)
+  expect plan.selection.history.size == fitting and plan.selection.history[0] == fitting - 1
+}
+
 // Most items need one of the few before them, so the groups are large enough for the shortcuts. A
 // marker is often many times an item's size.
 fn random_chains(edit rng: random.Rng, count: Size) -> Call {
@@ -98,6 +122,8 @@ test "whatever shortcuts are taken, no item with a priority is left out if it wo
       ..Plan(call.items, call.markers),
       item_allowance: Allowance(0),
       gap_allowance: Allowance(rng.between(-1_000, 1_000)),
+      search_allowance: Allowance(rng.between(-500, 500)),
+      context_allowance: Allowance(rng.between(-500, 500)),
     }
 
     plan.keep_required()
