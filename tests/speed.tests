@@ -187,3 +187,16 @@ test "long lists are trimmed in time however many companions their items need, a
   // Giving up on the large groups would keep just the list's first half, or less.
   expect pieces.any(piece => piece is :kept(span) and span.end > count / 2)
 }
+
+// Only an item at an end of the gap fits, until the last one frees 1.
+test "a hundred and fifty thousand items are cut in time when markers grow with their counts" {
+  set_time_limit(30s)
+  items = List.filled_by(150_000, at => Item {
+    size: 50,
+    least_size: 1,
+    priority: 1 + at * 7_919 % 1_009,
+  })
+
+  expect trim(items, 150_001, count => count + 1)
+    == List.filled_by(150_000, at => Piece.cut(Cut { at, size: if at == 765 { 2 } else { 1 } }))
+}
