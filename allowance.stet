@@ -13,10 +13,9 @@ pub type Allowance { left: Int }
 
 pub fn Allowance.new(count: Int = full_allowance) -> Allowance { Allowance { left: count } }
 
-// Ruling items out has to come first, since it loses less.
-pub fn Allowance.for_searches(item_count: Size) -> Allowance {
-  Allowance(10 * full_allowance + small_group * item_count)
-}
+// For work that takes as long as the list is. It's enough to go through a list of 2,000 items once
+// for each of them, and through any list 16 times.
+pub fn Allowance.for_list(count: Size) -> Allowance { Allowance(4 * full_allowance + 16 * count) }
 
 pub fn Allowance.is_used_up(self) -> Bool { @left <= 0 }
 

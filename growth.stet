@@ -116,7 +116,14 @@ pub fn Growth.start_turn(
   proved require selection.total + @reserved <= budget
   claim @is_for(items, selection) and selection.total + @reserved <= budget
 
-  if priority == @turn { return }
+  if priority != @turn { @reserve(items, selection, above: priority, budget) }
+}
+
+// Reserves room for the cut items with a priority above this one, which is no higher than before.
+pub fn Growth.reserve(edit self, items: [Item], selection: Selection, above: Int, budget: Int) {
+  proved require selection.sizes == items.map(item => item.size) and @is_for(items, selection)
+  proved require selection.total + @reserved <= budget
+  claim @is_for(items, selection) and selection.total + @reserved <= budget
 
   for i, at in selection.history[@seen_count..] {
     invariant @waiting.size <= old @waiting.size + i
@@ -125,14 +132,14 @@ pub fn Growth.start_turn(
   }
 
   @seen_count = selection.history.size
-  while @waiting.peek() is some(first) and first.priority > priority {
+  while @waiting.peek() is some(first) and first.priority > above {
     invariant @is_for(items, selection) and @batches.size > 0 and @reserved == room_of(@batches)
     decreases @waiting.size
 
     share = @waiting.pop(is_higher) else panic("it has a first item")
 
-    // Only an item that missed its turn, and came in as a companion, could outrank an earlier one
-    // for room that's already reserved.
+    // Only an item that came in after its turn could outrank an earlier one for room that's already
+    // reserved.
     if share.priority > @turn { @batches.push(Batch {}) }
     @batches[@batches.size - 1].shares.push(share)
     @lacking += share.most - share.allowed
@@ -142,7 +149,7 @@ pub fn Growth.start_turn(
   @batches[@batches.size - 1].room += room
   @reserved += room
   @lacking -= room
-  @turn = priority
+  @turn = above
 }
 
 fn is_higher(a: Share, b: Share) -> Bool { a.priority > b.priority }

@@ -3,6 +3,7 @@
 import ./allowance { Allowance, small_group }
 import ./companions { Finder, Limit, is_named_earlier, longest_chain }
 import ./growth { Growth, grow_all, stays_ample }
+import ./nearby { Nearby }
 import ./oversize { Oversized }
 import ./required { just_what_must_stay, required_size, smallest, staying }
 import ./selection { Selection, total_follows_from_history, total_is_size_of }
@@ -14,6 +15,8 @@ pub type Plan {
   finder: Finder,
   oversized: Oversized,
   pub readonly selection: Selection,
+  // The items that are kept for their own sake, and have had context.
+  is_chosen: List<Bool>,
   // For items that turn out not to fit, and for gaps that turn out not to be worth filling.
   item_allowance: Allowance = Allowance(),
   gap_allowance: Allowance = Allowance(),
@@ -21,9 +24,11 @@ pub type Plan {
   // context has its own, so that it can still use the room if no item with a priority fits.
   search_allowance: Allowance,
   context_allowance: Allowance,
+  // For passes over all the items that were passed over.
+  pass_allowance: Allowance,
 }
   claim @selection.sizes == @items.map(item => item.size) and @finder.is_found.size == @items.size
-  claim @oversized.is_known.size == @items.size
+  claim @oversized.is_known.size == @items.size and @is_chosen.size == @items.size
   claim companions_exist(@items)
   claim has_companions(@items, @selection.history)
   claim every at, item in @items { @selection.allowed[at] >= smallest(item) }
@@ -43,8 +48,10 @@ pub fn Plan.new(items: [Item], take marker_sizes: List<Size>) -> Plan {
     finder: Finder(items.size),
     oversized: Oversized(items.size),
     selection,
-    search_allowance: Allowance.for_searches(items.size),
-    context_allowance: Allowance.for_searches(items.size),
+    is_chosen: List.filled(items.size, false),
+    search_allowance: Allowance.for_list(items.size),
+    context_allowance: Allowance.for_list(items.size),
+    pass_allowance: Allowance.for_list(items.size),
   }
 }
 
@@ -103,6 +110,7 @@ fn Plan.add_all_that_fits(edit self, budget: Int) {
     if kept_count == 0 { from_ends = true }
     @widen_context(ranked.filter(at => @selection.has(at)), from_ends, budget)
     if @selection.history.size == kept_count { break }
+    if @pass_allowance.is_used_up() { @follow_up(since: kept_count, with_context: true, budget) }
   }
 }
 
@@ -126,7 +134,7 @@ fn Plan.take_turns(edit self, ranked: [Int], budget: Int) {
       resume_at = i + @find_large_fit(ranked[i..], unreserved)
     }
 
-    if resume_at == i { @search_allowance = Allowance.for_searches(@items.size) }
+    if resume_at == i { @search_allowance = Allowance.for_list(@items.size) }
     _ = @try_to_keep(at, :least, unreserved)
   }
 
@@ -158,15 +166,56 @@ fn Plan.find_large_fit(edit self, ranked: [Int], budget: Int) -> Size {
 // Keeping an item can shrink a marker, so one that was passed over may fit on a later pass.
 fn Plan.retry_passed_over(edit self, ranked: [Int], budget: Int) {
   proved require @selection.total <= budget and every at in ranked { 0 <= at < @items.size }
-  claim @extends(old self) and @selection.total <= budget
+  claim @outgrows(old self) and @selection.total <= budget
+  claim stays_ample(@items, @selection, old @selection)
 
   loop {
     decreases @items.size - @selection.history.size
 
     kept_count = @selection.history.size
     for at in ranked { _ = @try_to_keep(at, :least, budget) }
+    @pass_allowance.spend(@items.size)
     if @selection.history.size == kept_count { break }
+    if @pass_allowance.is_used_up() { @follow_up(since: kept_count, with_context: false, budget) }
   }
+}
+
+// Gives more turns to just the items near those that were kept after the first `since`, and so on
+// from those that it adds. When each item only makes way for the next, that saves a pass for each.
+// It looks twice as far whenever it adds nothing, until a whole pass would be about as quick.
+fn Plan.follow_up(edit self, since: Size, with_context: Bool, budget: Int) {
+  proved require @selection.total <= budget and since < @selection.history.size
+  claim @outgrows(old self) and @selection.total <= budget
+  claim stays_ample(@items, @selection, old @selection)
+
+  nearby = Nearby(@items)
+  var growth = Growth(), recent = since, reach = 1
+  while reach <= @items.size / 8 / (@selection.history.size - recent) {
+    invariant @extends(old self) and growth.is_for(@items, @selection)
+    invariant 0 <= recent < @selection.history.size and reach >= 1
+    decreases (@items.size - @selection.history.size, @items.size - reach)
+
+    kept_count = @selection.history.size
+    ranked = nearby.around(@selection.history[recent..], reach)
+      .filter(at => is_wanted(@items[at]))
+      .sorted_by(at => rank(@items[at]))
+
+    for at in ranked { _ = @try_to_keep(at, :least, Int(budget - growth.reserved)) }
+    if with_context and @selection.history.size == kept_count {
+      growth.reserve(@items, @selection, above: -1, budget)
+      chosen = ranked.filter(at => @selection.has(at))
+      @widen_context(chosen, from_ends: false, Int(budget - growth.reserved))
+    }
+
+    if @selection.history.size > kept_count {
+      recent = kept_count
+      reach = 1
+    } else {
+      reach *= 2
+    }
+  }
+
+  growth.finish(@items, edit @selection)
 }
 
 // Widens the context around the chosen items in rounds, by one item on each side per round. A side
@@ -177,7 +226,7 @@ fn Plan.widen_context(edit self, chosen: [Int], from_ends: Bool, budget: Int) {
   claim if old @selection.total <= budget { @selection.total <= budget }
 
   // A side also stops at another chosen item, whose own context goes on from there.
-  is_chosen = Set.of(chosen)
+  for at in chosen { @is_chosen[at] = true }
   var edges = first_edges(chosen, from_ends, @items.size)
   spec var rounds = 0
   while not edges.is_empty() {
@@ -188,7 +237,7 @@ fn Plan.widen_context(edit self, chosen: [Int], from_ends: Bool, budget: Int) {
     var growing = List<Edge>()
     for edge in edges {
       at = edge.next
-      if 0 <= at < @items.size and not is_chosen.has(at) and @try_to_keep(at, :whole, budget) {
+      if 0 <= at < @items.size and not @is_chosen[at] and @try_to_keep(at, :whole, budget) {
         growing.push(Edge { ..edge, next: at + edge.step })
       }
     }
@@ -225,7 +274,7 @@ fn Plan.try_to_keep(edit self, at: Size, sizing: Sizing, budget: Int) -> Bool {
   claim if old @selection.total <= budget { @selection.total <= budget }
 
   if @selection.has(at) { return true }
-  if @is_ruled_out(at, sizing, budget) and not @may_fit_alone(at, sizing, budget) { return false }
+  if not @is_worth_trying(at, sizing, budget) { return false }
 
   kept_count = @selection.history.size
   @keep_and_fill(at, sizing)
@@ -243,16 +292,26 @@ fn Plan.try_to_keep(edit self, at: Size, sizing: Sizing, budget: Int) -> Bool {
   false
 }
 
-// Whether an omitted item is too large, or it would take too long to find out.
-fn Plan.is_ruled_out(edit self, at: Size, sizing: Sizing, budget: Int) -> Bool {
-  require at < @items.size
+// Returns false if an omitted item is too large, or if it would take too long to find out. No
+// shortcut refuses an item that has its companions in, and room for itself.
+fn Plan.is_worth_trying(edit self, at: Size, sizing: Sizing, budget: Int) -> Bool {
+  proved require at < @items.size and not @selection.history.has(at)
   claim @extends(old self) and identical(@selection, old @selection)
 
-  if @oversized.is_known[at] { return true }
-  if @searches(sizing).is_used_up() and @needs_large_group(at) { return true }
-  if not @oversized.has(@items, @selection, at, sizing, budget) { return false }
+  item = @items[at]
+  if item.companions.all(companion => companion == at or @selection.has(companion)) {
+    (change, has_short_side) = @selection.best_change_around(at)
+    if @selection.total + sizing.size_of(item) + change <= budget { return true }
+
+    // It could still fit if a short gap's companions free room somewhere else.
+    if not has_short_side or @item_allowance.is_used_up() { return false }
+  }
+
+  if @oversized.is_known[at] { return false }
+  if @searches(sizing).is_used_up() and @needs_large_group(at) { return false }
+  if not @oversized.has(@items, @selection, at, sizing, budget) { return true }
   if @oversized.last_count > small_group { @searches(sizing).spend(@oversized.last_count) }
-  true
+  false
 }
 
 fn Plan.searches(self, sizing: Sizing) -> edit Allowance {
@@ -266,16 +325,6 @@ fn Plan.needs_large_group(edit self, at: Size) -> Bool {
 
   limit = Limit { size: i128.max_value(), count: 1 + small_group }
   @finder.group(@items, @selection, [at], limit) is none
-}
-
-// Whether an omitted item has its companions in, and there may be room for it. No shortcut applies
-// to such an item.
-fn Plan.may_fit_alone(self, at: Size, sizing: Sizing, budget: Int) -> Bool {
-  proved require at < @items.size and not @selection.history.has(at)
-
-  item = @items[at]
-  item.companions.all(companion => companion == at or @selection.has(companion))
-    and @selection.total + sizing.size_of(item) + @selection.best_change_around(at) <= budget
 }
 
 // Gives up on an item that didn't fit, and so on all that need it, until their companions are in.
@@ -400,9 +449,12 @@ fn by_importance(items: [Item]) -> List<Int> {
     every j in 0..i { goes_before(items, result[j], result[i]) }
   }
 
-  positions_where(items, item => item.is_required or item.priority > 0)
-    .sorted_by(at => (not items[at].is_required, -items[at].priority))
+  positions_where(items, is_wanted).sorted_by(at => rank(items[at]))
 }
+
+fn is_wanted(item: Item) -> Bool { item.is_required or item.priority > 0 }
+
+fn rank(item: Item) -> (Bool, Int) { (not item.is_required, -item.priority) }
 
 fn positions_where(items: [Item], matches: fn(Item) -> Bool) -> List<Int> {
   claim every at in result { 0 <= at < items.size }

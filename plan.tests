@@ -87,6 +87,21 @@ test "when the allowance for searches runs out, large groups start again at the 
   expect plan.selection.history.size == fitting and plan.selection.history[0] == fitting - 1
 }
 
+// As context, item 1 frees 10. Item 3 then takes 7, and item 4 would take 2.
+test "with no allowance for passes, a late item still grows before it has context" {
+  var items = List.filled(100, Item { size: 1_000 })
+  items[0] = Item { size: 1, is_required: true }
+  items[1].size = 0
+  items[3] = Item { size: 100, least_size: 12, ample_size: each(13, 15), priority: 1 }
+  items[4].size = 12
+  call = call_with(items, 1 + 995, omitted => 10 * omitted + 5)
+  var plan = Plan { ..Plan(items, call.markers), pass_allowance: Allowance(0) }
+  plan.keep_required()
+  plan.spend(call.budget)
+  expect plan.selection.allowed[3] == items[3].ample_size
+  expect plan.selection.has(4) == (items[3].ample_size == 13)
+}
+
 // Most items need one of the few before them, so the groups are large enough for the shortcuts. A
 // marker is often many times an item's size.
 fn random_chains(edit rng: random.Rng, count: Size) -> Call {
@@ -107,7 +122,7 @@ fn random_chains(edit rng: random.Rng, count: Size) -> Call {
   call_with(items, budget, omitted => base + omitted * slope / 4)
 }
 
-test "whatever shortcuts are taken, no item with a priority is left out if it would fit" (
+test "whatever shortcuts are taken, nothing is left out that has its companions and would fit" (
   seed: u64,
 ) {
   var rng = random.new(seed)
@@ -124,11 +139,14 @@ test "whatever shortcuts are taken, no item with a priority is left out if it wo
       gap_allowance: Allowance(rng.between(-1_000, 1_000)),
       search_allowance: Allowance(rng.between(-500, 500)),
       context_allowance: Allowance(rng.between(-500, 500)),
+      pass_allowance: Allowance(rng.between(-500, 500)),
     }
 
     plan.keep_required()
     if plan.selection.total > call.budget { continue }
     plan.spend(call.budget)
-    call.expect_no_priority_left_out(plan.selection.pieces())
+    pieces = plan.selection.pieces()
+    call.expect_no_priority_left_out(pieces)
+    call.expect_no_context_left_out(pieces)
   }
 }

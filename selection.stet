@@ -120,15 +120,24 @@ pub fn Selection.marker_saves_room(self, gap: Span) -> Bool {
 }
 
 // How much keeping an omitted item would change what the rest of its gap takes, if each side then
-// had its marker or its items, whichever is smaller. This doesn't count any companions.
-pub fn Selection.best_change_around(self, at: Size) -> i128 {
+// had its marker or its items, whichever is smaller. This doesn't count any companions. It also
+// says whether either side would be short enough to fill.
+pub fn Selection.best_change_around(self, at: Size) -> (i128, Bool) {
   require at < @sizes.size and not @has(at)
 
   end = @next_gap_end(at)
   start = end - @gap_before[end]
-  before = min(@marker_sizes[at - start], @offsets[at] - @offsets[start])
-  after = min(@marker_sizes[end - at - 1], @offsets[end] - @offsets[at + 1])
-  before + after - @marker_sizes[end - start]
+  (before, is_short_before) = @best_size(start, at)
+  (after, is_short_after) = @best_size(at + 1, end)
+  (before + after - @marker_sizes[end - start], is_short_before or is_short_after)
+}
+
+fn Selection.best_size(self, start: Size, end: Size) -> (i128, Bool) {
+  require start <= end <= @sizes.size
+
+  size = @offsets[end] - @offsets[start]
+  marker = @marker_sizes[end - start]
+  (min(size, marker), start < end and size <= marker)
 }
 
 // Keeps an omitted item whole, which splits its gap in two.
