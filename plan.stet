@@ -101,16 +101,23 @@ fn Plan.add_all_that_fits(edit self, budget: Int) {
   loop {
     decreases @items.size - @selection.history.size
 
+    spec count_before = @selection.history.size
     @retry_passed_over(ranked, budget)
     grow_all(@items, edit @selection, :ample, budget)
+    spec grown = @selection
 
     // With no item to widen around, the list's two ends are more use to a reader than a lone
     // marker.
     kept_count = @selection.history.size
     if kept_count == 0 { from_ends = true }
     @widen_context(ranked.filter(at => @selection.has(at)), from_ends, budget)
-    if @selection.history.size == kept_count { break }
+    if @selection.history.size == kept_count {
+      proof total_follows_from_history(@selection, grown)
+      break
+    }
+
     if @pass_allowance.is_used_up() { @follow_up(since: kept_count, with_context: true, budget) }
+    prove count_before < @selection.history.size <= @items.size
   }
 }
 
@@ -124,6 +131,7 @@ fn Plan.take_turns(edit self, ranked: [Int], budget: Int) {
   var growth = Growth(), resume_at: Int? = none
   for i, at in ranked {
     invariant @extends(old self) and growth.is_for(@items, @selection)
+    invariant @selection.total + growth.reserved <= budget
 
     if @items[at].is_required { continue }
     growth.start_turn(@items, @selection, @items[at].priority, budget)
@@ -146,7 +154,7 @@ fn Plan.take_turns(edit self, ranked: [Int], budget: Int) {
 // finds none. It only tries a few, supposing that those after one that fits will fit too.
 fn Plan.find_large_fit(edit self, ranked: [Int], budget: Int) -> Size {
   proved require every at in ranked { 0 <= at < @items.size }
-  claim @extends(old self) and @selection.history == old @selection.history
+  claim @extends(old self) and @selection.total == old @selection.total
 
   var large = List<Size>()
   for i, at in ranked {
@@ -160,6 +168,7 @@ fn Plan.find_large_fit(edit self, ranked: [Int], budget: Int) -> Size {
     if @would_fit(ranked[large[middle]], :least, budget) { high = middle } else { low = middle + 1 }
   }
 
+  proof total_follows_from_history(@selection, old @selection)
   large.get(low) else ranked.size
 }
 
@@ -173,7 +182,12 @@ fn Plan.retry_passed_over(edit self, ranked: [Int], budget: Int) {
     decreases @items.size - @selection.history.size
 
     kept_count = @selection.history.size
-    for at in ranked { _ = @try_to_keep(at, :least, budget) }
+    for at in ranked {
+      invariant @selection.history.size >= kept_count
+
+      _ = @try_to_keep(at, :least, budget)
+    }
+
     @pass_allowance.spend(@items.size)
     if @selection.history.size == kept_count { break }
     if @pass_allowance.is_used_up() { @follow_up(since: kept_count, with_context: false, budget) }
@@ -200,7 +214,12 @@ fn Plan.follow_up(edit self, since: Size, with_context: Bool, budget: Int) {
       .filter(at => is_wanted(@items[at]))
       .sorted_by(at => rank(@items[at]))
 
-    for at in ranked { _ = @try_to_keep(at, :least, Int(budget - growth.reserved)) }
+    for at in ranked {
+      invariant @selection.history.size >= kept_count
+
+      _ = @try_to_keep(at, :least, Int(budget - growth.reserved))
+    }
+
     if with_context and @selection.history.size == kept_count {
       growth.reserve(@items, @selection, above: -1, budget)
       chosen = ranked.filter(at => @selection.has(at))

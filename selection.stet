@@ -282,7 +282,7 @@ pub spec fn size_of(is_kept: [Bool], sizes: [Size], marker_sizes: [Size]) -> Int
 pub proof fn total_follows_from_history(a: Selection, b: Selection) {
   require a.sizes == b.sizes and a.marker_sizes == b.marker_sizes and a.history == b.history
   require every at in a.history { a.allowed[at] == b.allowed[at] }
-  claim a.total == b.total
+  claim a.total == b.total and a.allowed == b.allowed
 
   prove a.allowed == b.allowed
 }
