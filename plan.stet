@@ -3,10 +3,13 @@
 import ./allowance { Allowance, small_group }
 import ./companions { Finder, Limit, is_named_earlier, longest_chain }
 import ./growth { Growth, grow_all, stays_ample }
+import ./leftover { could_add, is_full, lacks_only_itself, past_ample, past_ample_was_grown }
 import ./nearby { Nearby }
 import ./oversize { Oversized }
 import ./required { just_what_must_stay, required_size, smallest, staying }
-import ./selection { Selection, total_follows_from_history, total_is_size_of }
+import ./selection {
+  Selection, marker_change, total_follows_from_history, total_follows_sizes, total_is_size_of,
+}
 import ./sizing { Sizing }
 import ./trim { Item, Span, companions_exist, enough }
 
@@ -73,15 +76,23 @@ pub fn Plan.keep_required(edit self) {
 // Spends what the required items have left of the budget.
 pub fn Plan.spend(edit self, budget: Int) {
   proved require @selection.total <= budget
+  proved require every at, item in @items {
+    if @selection.is_cut(at) { @selection.allowed[at] <= enough(item) }
+  }
+
+  claim @is_full(budget - @selection.total + past_ample(@items, @selection.allowed, @items.size))
   claim @outgrows(old self) and @selection.total <= budget
   claim @selection.total == budget or every at in 0..@items.size { not @selection.is_cut(at) }
   claim stays_ample(@items, @selection, old @selection)
     or every at, item in @items { @selection.allowed[at] >= enough(item) }
 
   @add_all_that_fits(budget)
+  spec ample = @selection
 
   // Everything else has had its turn, and nothing stays cut while room is left.
   grow_all(@items, edit @selection, :whole, budget)
+  proof total_follows_sizes(ample, @selection)
+  proof past_ample_was_grown(@items, ample.allowed, @selection.allowed, @items.size)
 }
 
 // Adds the items that have a priority, and then the context. No item takes room from them by
@@ -92,6 +103,7 @@ fn Plan.add_all_that_fits(edit self, budget: Int) {
   claim stays_ample(@items, @selection, old @selection)
   claim @selection.total == budget
     or every at, item in @items { @selection.allowed[at] >= enough(item) }
+  claim @is_full(budget - @selection.total)
 
   ranked = by_importance(@items)
   @take_turns(ranked, budget)
@@ -103,8 +115,12 @@ fn Plan.add_all_that_fits(edit self, budget: Int) {
 
     spec count_before = @selection.history.size
     @retry_passed_over(ranked, budget)
+    spec retried = @selection
     grow_all(@items, edit @selection, :ample, budget)
     spec grown = @selection
+    proof total_follows_sizes(retried, grown)
+    prove retried.allowed.sum() <= grown.allowed.sum()
+    prove @is_full(budget - @selection.total)
 
     // With no item to widen around, the list's two ends are more use to a reader than a lone
     // marker.
@@ -177,13 +193,17 @@ fn Plan.retry_passed_over(edit self, ranked: [Int], budget: Int) {
   proved require @selection.total <= budget and every at in ranked { 0 <= at < @items.size }
   claim @outgrows(old self) and @selection.total <= budget
   claim stays_ample(@items, @selection, old @selection)
+  claim every at in ranked { not @could_add(at, budget - @selection.total) }
 
   loop {
     decreases @items.size - @selection.history.size
 
     kept_count = @selection.history.size
-    for at in ranked {
+    for i, at in ranked {
       invariant @selection.history.size >= kept_count
+      invariant if @selection.history.size == kept_count {
+        every tried in ranked[..i] { not @could_add(tried, budget - @selection.total) }
+      }
 
       _ = @try_to_keep(at, :least, budget)
     }
@@ -291,6 +311,11 @@ fn Plan.try_to_keep(edit self, at: Size, sizing: Sizing, budget: Int) -> Bool {
   require at < @items.size
   claim @extends(old self)
   claim if old @selection.total <= budget { @selection.total <= budget }
+  claim if @selection.history.size == old @selection.history.size {
+    @selection.history == old @selection.history
+      and @selection.total == old @selection.total
+      and if sizing is :least { not @could_add(at, budget - @selection.total) }
+  }
 
   if @selection.has(at) { return true }
   if not @is_worth_trying(at, sizing, budget) { return false }
@@ -316,6 +341,7 @@ fn Plan.try_to_keep(edit self, at: Size, sizing: Sizing, budget: Int) -> Bool {
 fn Plan.is_worth_trying(edit self, at: Size, sizing: Sizing, budget: Int) -> Bool {
   proved require at < @items.size and not @selection.history.has(at)
   claim @extends(old self) and identical(@selection, old @selection)
+  claim if sizing is :least and @could_add(at, budget - @selection.total) { result }
 
   item = @items[at]
   if item.companions.all(companion => companion == at or @selection.has(companion)) {
@@ -379,7 +405,8 @@ fn Plan.would_fit(edit self, at: Size, sizing: Sizing, budget: Int) -> Bool {
 // since an item may only fit when a marker beside it is gone.
 fn Plan.keep_and_fill(edit self, at: Size, sizing: Sizing) {
   require at < @items.size
-  claim @extends(old self)
+  claim @extends(old self) and @selection.history.has(at)
+  claim if (old self).only_lacks(at) { @selection.total <= (old self).total_with(at, sizing) }
 
   kept_count = @selection.history.size
   _ = @keep_group([at], sizing, limit: none)
@@ -447,9 +474,24 @@ fn Plan.keep_group(edit self, wanted: [Int], sizing: Sizing, limit: Limit?) -> B
     old @selection.history.has(at) or @selection.allowed[at] == sizing.size_of(@items[at])
   }
 
+  claim if result and wanted.size == 1 and (old self).only_lacks(wanted[0]) {
+    @selection.total == (old self).total_with(wanted[0], sizing)
+  }
+
+  spec is_alone = wanted.size == 1 and @only_lacks(wanted[0])
   group = @finder.group(@items, @selection, wanted, limit) else return false
+  prove if is_alone { group.size >= 1 and group[0] == wanted[0] }
+  prove if is_alone and group.size > 1 {
+    wanted.has(group[1]) or is_named_earlier(@items, group, 1)
+  }
+
+  prove if is_alone { group.size == 1 }
   for i, at in group {
     invariant @selection.history == old @selection.history + group[..i]
+    invariant if is_alone {
+      @selection.total
+        == if i == 0 { old @selection.total } else { (old self).total_with(wanted[0], sizing) }
+    }
 
     @selection.keep(at)
     size = sizing.size_of(@items[at])
@@ -496,6 +538,24 @@ spec fn goes_before(items: [Item], a: Int, b: Int) -> Bool {
   if items[a].is_required != items[b].is_required { return items[a].is_required }
   if items[a].priority != items[b].priority { return items[a].priority > items[b].priority }
   a < b
+}
+
+spec fn Plan.only_lacks(self, at: Int) -> Bool { lacks_only_itself(@items, @selection.history, at) }
+
+// What the total would be with just one more item.
+spec fn Plan.total_with(self, at: Int, sizing: Sizing) -> Int {
+  item = @items.get(at) else return @selection.total
+  @selection.total
+    + sizing.size_of(item)
+    + marker_change(@selection.history, @selection.marker_sizes, at)
+}
+
+spec fn Plan.could_add(self, at: Int, room: Int) -> Bool {
+  could_add(@items, @selection.history, @selection.marker_sizes, at, room)
+}
+
+pub spec fn Plan.is_full(self, room: Int) -> Bool {
+  is_full(@items, @selection.history, @selection.marker_sizes, room)
 }
 
 // Whether this plan is for the same list as an earlier one, and has kept all that it had, at no

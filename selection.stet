@@ -124,9 +124,11 @@ pub fn Selection.marker_saves_room(self, gap: Span) -> Bool {
 // says whether either side would be short enough to fill.
 pub fn Selection.best_change_around(self, at: Size) -> (i128, Bool) {
   require at < @sizes.size and not @has(at)
+  claim result.0 <= marker_change(@history, @marker_sizes, at)
 
   end = @next_gap_end(at)
   start = end - @gap_before[end]
+  proof change_in_gap(@history, @marker_sizes, start, at, end)
   (before, is_short_before) = @best_size(start, at)
   (after, is_short_after) = @best_size(at + 1, end)
   (before + after - @marker_sizes[end - start], is_short_before or is_short_after)
@@ -144,8 +146,10 @@ fn Selection.best_size(self, start: Size, end: Size) -> (i128, Bool) {
 pub fn Selection.keep(edit self, at: Size) {
   require at < @sizes.size and not @has(at)
   claim @history == old @history + [at] and @allowed == old @allowed
+  claim @total == old @total + @sizes[at] + marker_change(old @history, @marker_sizes, at)
 
   end = @next_gap_end(at)
+  proof change_in_gap(@history, @marker_sizes, end - @gap_before[end], at, end)
   proof split_gap(@gap_ends.has, @allowed, @marker_sizes, at, end)
   whole = @gap_before[end]
   after = end - at - 1
@@ -224,6 +228,10 @@ pub fn Selection.pieces(self) -> List<Piece> {
     }
   }
 
+  claim every piece in result {
+    if piece is :omitted(gap) { is_gap(@history, @sizes.size, gap.start, gap.end) }
+  }
+
   count = @sizes.size
   spec ends = @gap_ends.has
   var pieces = List<Piece>(), start = 0
@@ -276,6 +284,54 @@ pub spec fn piece_size(piece: Piece, sizes: [Size], marker_sizes: [Size]) -> Int
 // The size of a result that keeps these items, with a marker in each gap.
 pub spec fn size_of(is_kept: [Bool], sizes: [Size], marker_sizes: [Size]) -> Int {
   cost_before(is_kept + [true], sizes, marker_sizes, is_kept.size + 1)
+}
+
+// Whether `start..end` is a whole gap, in a list of `count` items.
+pub spec fn is_gap(kept: [Size], count: Int, start: Int, end: Int) -> Bool {
+  0 <= start < end <= count
+    and (start == 0 or is_in(kept, start - 1))
+    and (end == count or is_in(kept, end))
+    and every at in start..end { not is_in(kept, at) }
+}
+
+// How much keeping an omitted item would change what the markers take.
+pub spec fn marker_change(kept: [Size], marker_sizes: [Size], at: Int) -> Int {
+  start = gap_start(kept, at)
+  end = gap_end(kept, marker_sizes.size - 1, at)
+  (marker_sizes.get(at - start) else 0)
+    + (marker_sizes.get(end - at - 1) else 0)
+    - (marker_sizes.get(end - start) else 0)
+}
+
+spec fn is_in(kept: [Size], at: Int) -> Bool { 0 <= at <= 1 << 56 and kept.has(at) }
+
+spec fn gap_start(kept: [Size], at: Int) -> Int {
+  if at <= 0 or is_in(kept, at - 1) { at } else { gap_start(kept, at - 1) }
+}
+
+spec fn gap_end(kept: [Size], count: Int, at: Int) -> Int {
+  decreases count - at
+
+  if at >= count or is_in(kept, at) { at } else { gap_end(kept, count, at + 1) }
+}
+
+pub proof fn change_in_gap(kept: [Size], marker_sizes: [Size], start: Int, at: Int, end: Int) {
+  require is_gap(kept, marker_sizes.size - 1, start, end) and start <= at < end
+  claim marker_change(kept, marker_sizes, at)
+    == marker_sizes[at - start] + marker_sizes[end - at - 1] - marker_sizes[end - start]
+
+  start_is_found(kept, marker_sizes.size - 1, start, at, end)
+  end_is_found(kept, marker_sizes.size - 1, start, at, end)
+}
+
+// Growing changes the total by as much as it changes the sizes.
+pub proof fn total_follows_sizes(a: Selection, b: Selection) {
+  require a.sizes == b.sizes and a.marker_sizes == b.marker_sizes and a.history == b.history
+  claim b.total - a.total == b.allowed.sum() - a.allowed.sum()
+
+  prove a.gap_ends.has == b.gap_ends.has
+
+  kept_sizes_differ(a.gap_ends.has, a.allowed, b.allowed, a.marker_sizes, a.sizes.size)
 }
 
 // So undoing what was kept brings back the earlier total.

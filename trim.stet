@@ -6,6 +6,7 @@ pub module
 must not panic
 must terminate
 
+import ./leftover { full_in_pieces, omits_none_that_fit, pieces_past_ample, spare_room }
 import ./plan { Plan }
 import ./required { required_size }
 import ./selection { piece_size }
@@ -127,6 +128,12 @@ pub fn trim(items: [Item], budget: Int, marker_size: fn(Size) -> Size) -> List<P
 
   claim if fails Shortfall(short) { short.needed <= required_size(items, markers) }
 
+  // No item with a priority is omitted if its companions are in, and it would fit in the room
+  // that's unused or that cut items took past their ample sizes.
+  claim if succeeds {
+    omits_none_that_fit(result, items, markers, spare_room(result, items, markers, budget))
+  }
+
   claim if succeeds and items.sum(item => item.size) <= budget {
     (every at in 0..items.size { shows(result, at) })
       and every piece in result { piece is :kept(_) }
@@ -187,6 +194,14 @@ pub fn trim(items: [Item], budget: Int, marker_size: fn(Size) -> Size) -> List<P
     }
   }
 
+  proof pieces_past_ample(items, plan.selection.allowed, pieces, pieces.size)
+  proof full_in_pieces(
+    pieces,
+    items,
+    plan.selection.history,
+    markers,
+    spare_room(pieces, items, markers, budget),
+  )
   pieces
 }
 

@@ -112,3 +112,27 @@ proof fn one_kept_size_differs(kept: [Size], sizes: [Size], at: Size, size: Size
   claim kept.sum(other => changed.get(other) else 0)
     == kept.sum(other => sizes.get(other) else 0) + size - sizes[at]
 }
+
+proof fn kept_sizes_differ(ends: [Bool], a: [Size], b: [Size], marker_sizes: [Size], end: Int) {
+  require a.size == b.size and ends.size == a.size + 1 and 0 <= end <= a.size
+  require every at in 0..a.size { ends[at] or a[at] == b[at] }
+  claim cost_before(ends, b, marker_sizes, end) - cost_before(ends, a, marker_sizes, end)
+    == b[..end].sum() - a[..end].sum()
+
+  if end > 0 { kept_sizes_differ(ends, a, b, marker_sizes, end - 1) }
+}
+
+proof fn start_is_found(kept: [Size], count: Int, start: Int, at: Int, end: Int) {
+  require is_gap(kept, count, start, end) and start <= at < end
+  claim gap_start(kept, at) == start
+
+  if at > start { start_is_found(kept, count, start, at - 1, end) }
+}
+
+proof fn end_is_found(kept: [Size], count: Int, start: Int, at: Int, end: Int) {
+  require is_gap(kept, count, start, end) and start <= at <= end
+  claim gap_end(kept, count, at) == end
+  decreases end - at
+
+  if at < end { end_is_found(kept, count, start, at + 1, end) }
+}
