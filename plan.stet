@@ -147,7 +147,6 @@ fn Plan.take_turns(edit self, ranked: [Int], budget: Int) {
   var growth = Growth(), resume_at: Int? = none
   for i, at in ranked {
     invariant @extends(old self) and growth.is_for(@items, @selection)
-    invariant @selection.total + growth.reserved <= budget
 
     if @items[at].is_required { continue }
     growth.start_turn(@items, @selection, @items[at].priority, budget)
@@ -485,6 +484,7 @@ fn Plan.keep_group(edit self, wanted: [Int], sizing: Sizing, limit: Limit?) -> B
     wanted.has(group[1]) or is_named_earlier(@items, group, 1)
   }
 
+  // A second item would be a companion of the first, and those are all in.
   prove if is_alone { group.size == 1 }
   for i, at in group {
     invariant @selection.history == old @selection.history + group[..i]

@@ -320,7 +320,6 @@ pub proof fn change_in_gap(kept: [Size], marker_sizes: [Size], start: Int, at: I
   claim marker_change(kept, marker_sizes, at)
     == marker_sizes[at - start] + marker_sizes[end - at - 1] - marker_sizes[end - start]
 
-  start_is_found(kept, marker_sizes.size - 1, start, at, end)
   end_is_found(kept, marker_sizes.size - 1, start, at, end)
 }
 

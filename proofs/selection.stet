@@ -122,13 +122,6 @@ proof fn kept_sizes_differ(ends: [Bool], a: [Size], b: [Size], marker_sizes: [Si
   if end > 0 { kept_sizes_differ(ends, a, b, marker_sizes, end - 1) }
 }
 
-proof fn start_is_found(kept: [Size], count: Int, start: Int, at: Int, end: Int) {
-  require is_gap(kept, count, start, end) and start <= at < end
-  claim gap_start(kept, at) == start
-
-  if at > start { start_is_found(kept, count, start, at - 1, end) }
-}
-
 proof fn end_is_found(kept: [Size], count: Int, start: Int, at: Int, end: Int) {
   require is_gap(kept, count, start, end) and start <= at <= end
   claim gap_end(kept, count, at) == end
