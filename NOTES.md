@@ -19,11 +19,11 @@ None.
 
 ## Other rules
 - If a list has a companion that doesn't exist, that's reported whatever the budget is, and the first such companion is the one named, going by the list's order and then by that item's `companions`.
-- The shortcuts depend on a count of work, and not on the clock.
+- When a call first stops trying items that need more than 16 companions, during the priorities' turns, it looks down the ranking for one that fits and starts again from there. It only does that once.
 - A side of an item's context also stops at another item that's kept for its own sake, whose own context goes on from there.
 - Short gaps are tried in the order that the items beside them were added, with the gap before an item first. That can decide which is filled when their items have companions.
 - A required item or a companion grows when its own priority's turn is over, even if no other item has that priority.
-- Room that an item frees is open to the rest of its priority before any cut item grows into it. Nothing grows between the tries of items that were passed over.
+- Room that an item frees is open to the rest of its priority before any cut item grows into it. Those that were passed over are tried again until none gets in, and nothing grows between those tries.
 - Whether a gap is short goes by its items' full sizes.
 - Context that reaches an item that's already cut, such as a companion at its ample size, leaves it cut and goes on past it.
 - Each turn of the context starts again beside its items, so the nearest lines go first, and one that got in late catches up with the others.
