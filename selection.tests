@@ -1,9 +1,11 @@
+import ./tests/examples { cut_to, kept, omitted }
+
 // Every size is a different power of two, so a total shows just what was counted.
 fn five_items() -> Selection { Selection([1, 2, 4, 8, 16], [0, 32, 64, 128, 256, 512]) }
 
 test "one marker replaces a list that has nothing kept" {
   expect five_items().total == 512
-  expect five_items().pieces() == [:omitted(Span { start: 0, end: 5 })]
+  expect five_items().pieces() == [omitted(0, 5)]
 }
 
 test "keeping an item splits its gap, and undoing that joins it again" {
@@ -12,11 +14,7 @@ test "keeping an item splits its gap, and undoing that joins it again" {
   expect selection.total == 32 + 2 + 128
   selection.keep(2)
   expect selection.total == 32 + 2 + 4 + 64
-  expect selection.pieces() == [
-    :omitted(Span { start: 0, end: 1 }),
-    :kept(Span { start: 1, end: 3 }),
-    :omitted(Span { start: 3, end: 5 }),
-  ]
+  expect selection.pieces() == [omitted(0, 1), kept(1, 3), omitted(3, 5)]
 
   selection.undo_to(1)
   expect selection.total == 32 + 2 + 128 and selection.item_total == 2
@@ -28,17 +26,11 @@ test "a cut item is a piece of its own, until it's allowed its full size" {
   selection.allow(2, 3)
   selection.allow(3, 5)
   expect selection.total == 32 + 2 + 3 + 5 + 16
-  expect selection.pieces() == [
-    :omitted(Span { start: 0, end: 1 }),
-    :kept(Span { start: 1, end: 2 }),
-    :cut(Cut { at: 2, size: 3 }),
-    :cut(Cut { at: 3, size: 5 }),
-    :kept(Span { start: 4, end: 5 }),
-  ]
+  expect selection.pieces() == [omitted(0, 1), kept(1, 2), cut_to(2, 3), cut_to(3, 5), kept(4, 5)]
 
   expect selection.pieces()[2].span() == Span { start: 2, end: 3 }
   selection.allow(2, 4)
-  expect selection.pieces()[1] == :kept(Span { start: 1, end: 3 })
+  expect selection.pieces()[1] == kept(1, 3)
 }
 
 type Position = Int where 0 <= it < 5

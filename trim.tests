@@ -1,50 +1,27 @@
-// Draws the result with a # for each whole item, a / for each cut one and a dot for each omitted
-// one.
-fn picture(items: [Item], budget: Int, marker: Size) -> Text {
-  trim(items, budget, _ => marker)
-    .map(piece => match piece {
-      :kept(span) => "#".repeat(span.count())
-      :cut(_) => "/"
-      :omitted(span) => ".".repeat(span.count())
-    })
-    .join("")
-}
-
-// Returns items of size 10. An R is a required one, and a digit is a priority.
-fn items_of(pattern: Str) -> List<Item> {
-  pattern.bytes.map(letter => Item {
-    size: 10,
-    priority: Int(letter.to_digit(10) else 0),
-    is_required: letter == 'R',
-  })
-}
+import ./tests/examples { cut_to, items_from, items_sized, kept, omitted, picture }
 
 test "a list that fits comes back whole" {
-  expect trim(items_of(".R."), 30, _ => 99) == [:kept(Span { start: 0, end: 3 })]
+  expect trim(items_from(".R."), 30, _ => 99) == [kept(0, 3)]
   expect trim([], 0, _ => 99) == []
 }
 
 test "required items stay, with a marker in each gap" {
-  expect trim(items_of("..RR..."), 26, _ => 3) == [
-    :omitted(Span { start: 0, end: 2 }),
-    :kept(Span { start: 2, end: 4 }),
-    :omitted(Span { start: 4, end: 7 }),
-  ]
+  expect trim(items_from("..RR..."), 26, _ => 3) == [omitted(0, 2), kept(2, 4), omitted(4, 7)]
 }
 
 test "the shortfall counts the markers" {
-  expect picture(items_of("..R..R"), 25, 3) fails Shortfall { needed: 26, missing: 1 }
-  expect picture(items_of("..R..R"), 26, 3) == "..#..#"
+  expect picture(items_from("..R..R"), 25, 3) fails Shortfall { needed: 26, missing: 1 }
+  expect picture(items_from("..R..R"), 26, 3) == "..#..#"
 }
 
 test "a marker's size can depend on its count" {
-  items = items_of(".........R..........")
+  items = items_from(".........R..........")
   expect trim(items, 12, count => "{count}".size) fails Shortfall { needed: 13, missing: 1 }
 }
 
 test "a marker's size is asked for at most once for each count, and never for an empty gap" {
   var asked = List<Int>()
-  _ = trim(items_of("R..9...."), 40, count => {
+  _ = trim(items_from("R..9...."), 40, count => {
     asked.push(count)
     3
   })
@@ -53,12 +30,12 @@ test "a marker's size is asked for at most once for each count, and never for an
 }
 
 test "a budget that can't hold even one marker is a shortfall" {
-  expect picture(items_of("..."), 2, 3) fails Shortfall { needed: 3, missing: 1 }
+  expect picture(items_from("..."), 2, 3) fails Shortfall { needed: 3, missing: 1 }
   expect picture([], -5, 3) fails Shortfall { needed: 0, missing: 5 }
 }
 
 test "the shortfall never asks for more than the whole list takes" {
-  expect picture(items_of(".R."), 29, 99) fails Shortfall { needed: 30, missing: 1 }
+  expect picture(items_from(".R."), 29, 99) fails Shortfall { needed: 30, missing: 1 }
 }
 
 test "sizes may add up to more than an Int holds" {
@@ -72,7 +49,7 @@ test "a shortfall reads as a sentence" {
 }
 
 test "companions are kept, and so are theirs" {
-  var items = items_of("......R..")
+  var items = items_from("......R..")
   items[6].companions = [3]
   items[3].companions = [0]
   items[8].companions = [6]
@@ -81,7 +58,7 @@ test "companions are kept, and so are theirs" {
 }
 
 test "companions that are repeated or circular are counted once" {
-  var items = items_of("R...R...")
+  var items = items_from("R...R...")
   items[0].companions = [0, 2, 2]
   items[2].companions = [0, 4]
   items[4].companions = [2]
@@ -89,7 +66,7 @@ test "companions that are repeated or circular are counted once" {
 }
 
 test "a companion outside the list is refused, whatever the budget" {
-  var items = items_of("...")
+  var items = items_from("...")
   outside = each(-1, 3, Int.max_value(), Int.min_value())
   items[1].companions = [0, outside]
   expect picture(items, each(0, 30), 3) fails NoSuchCompanion { item: 1, companion: outside }
@@ -98,7 +75,7 @@ test "a companion outside the list is refused, whatever the budget" {
 }
 
 test "the first missing companion is the one named, whatever its item's importance" {
-  var items = items_of("..9R")
+  var items = items_from("..9R")
   items[0].companions = [3]
   items[1].companions = [2, 7, 9, -4]
   items[2].companions = [5]
@@ -107,7 +84,7 @@ test "the first missing companion is the one named, whatever its item's importan
 }
 
 test "higher priorities go first, and equal ones in the list's order" {
-  items = items_of(".1..5..9..5.")
+  items = items_from(".1..5..9..5.")
   expect picture(items, 16, 3) == ".......#...."
   expect picture(items, 29, 3) == "....#..#...."
   expect picture(items, 42, 3) == "....#..#..#."
@@ -115,39 +92,39 @@ test "higher priorities go first, and equal ones in the list's order" {
 }
 
 test "a required item comes before any priority" {
-  expect picture(items_of(".9..R."), 16, 3) == "....#."
+  expect picture(items_from(".9..R."), 16, 3) == "....#."
 }
 
 test "an item that doesn't fit is passed over for one that does" {
-  var items = items_of(".9..1.")
+  var items = items_from(".9..1.")
   items[1].size = 11
   expect picture(items, 16, 3) == "....#."
 }
 
 test "an item is left out if its marker or its companion doesn't fit" {
-  expect picture(items_of("..9.."), 15, 3) == "#...."
+  expect picture(items_from("..9.."), 15, 3) == "#...."
 
-  var items = items_of(".9...1.")
+  var items = items_from(".9...1.")
   items[1].companions = [3]
   expect picture(items, 16, 3) == ".....#."
   expect picture(items, 29, 3) == ".#.#..."
 }
 
 test "a gap that's no larger than its marker is kept instead" {
-  expect picture(items_of(".R.R....."), 50, 10) == "####....."
-  expect picture(items_of(".R.R....."), 54, 15) fails Shortfall { needed: 55, missing: 1 }
+  expect picture(items_from(".R.R....."), 50, 10) == "####....."
+  expect picture(items_from(".R.R....."), 54, 15) fails Shortfall { needed: 55, missing: 1 }
 }
 
 // The gaps in the next three tests are beside companions, since context would fill any others.
 test "a gap that's exactly as large as its marker is kept, and a larger one isn't" {
-  var items = items_of(each(".........R", ".........9"))
+  var items = items_from(each(".........R", ".........9"))
   items[9].companions = [0, 3]
   expect picture(items, 70, 20) == "####.....#"
   expect picture(items, 68, 19) == "#..#.....#"
 }
 
 test "a short gap is filled if its companions leave the total the same, but not one larger" {
-  var items = items_of("............R")
+  var items = items_from("............R")
   items[12].companions = [0, 3]
   items[1].companions = [4]
   expect picture(items, 90, 30) == "#####.......#"
@@ -155,30 +132,30 @@ test "a short gap is filled if its companions leave the total the same, but not 
 }
 
 test "filling a gap can leave another that's short enough to fill" {
-  var items = items_of("..............R")
+  var items = items_from("..............R")
   items[14].companions = [5, 2, 0]
   items[1] = Item { size: 5, companions: [3] }
   expect picture(items, 80, 15) == "######........#"
 }
 
 test "an item can fit because the gap beside it is filled" {
-  expect picture(items_of("R.9......"), 45, 15) == "###......"
+  expect picture(items_from("R.9......"), 45, 15) == "###......"
 }
 
 test "a short gap stays if its companions would make the total larger" {
-  var items = items_of("R.R.......")
+  var items = items_from("R.R.......")
   items[1].companions = [6]
   expect picture(items, 50, 15) == "#.#......."
 }
 
 test "a short gap is filled along with its companions" {
-  var items = items_of("R.R.R.....")
+  var items = items_from("R.R.R.....")
   items[1].companions = [3]
   expect picture(items, 65, 15) == "#####....."
 }
 
 test "context grows evenly, starting before the most important item" {
-  items = items_of("....1.......9....")
+  items = items_from("....1.......9....")
   expect picture(items, 39, 3) == "....#......##...."
   expect picture(items, 49, 3) == "....#......###..."
   expect picture(items, 59, 3) == "...##......###..."
@@ -186,14 +163,14 @@ test "context grows evenly, starting before the most important item" {
 }
 
 test "a required item gets context before one with any priority" {
-  items = items_of("...9......R...")
+  items = items_from("...9......R...")
   expect picture(items, 39, 3) == "...#.....##..."
   expect picture(items, 49, 3) == "...#.....###.."
   expect picture(items, 59, 3) == "..##.....###.."
 }
 
 test "required items get context by their priorities, and then in the list's order" {
-  var items = items_of("...R....R....R...")
+  var items = items_from("...R....R....R...")
   items[13].priority = 1
   expect picture(items, 62, 3) == "...#....#...###.."
   expect picture(items, 82, 3) == "..###...#...###.."
@@ -201,60 +178,48 @@ test "required items get context by their priorities, and then in the list's ord
 }
 
 test "the lowest priority comes before any context" {
-  expect picture(items_of("...R.....1..."), 29, 3) == "...#.....#..."
+  expect picture(items_from("...R.....1..."), 29, 3) == "...#.....#..."
 }
 
 test "context stops at an item that doesn't fit, and goes on elsewhere" {
-  var items = items_of("....R......")
+  var items = items_from("....R......")
   items[2].size = 100
   expect picture(items, 66, 3) == "...######.."
 }
 
 test "context brings its companions, which get no context of their own" {
-  var items = items_of("........R....")
+  var items = items_from("........R....")
   items[7].companions = [2]
   expect picture(items, 69, 3) == "..#...#####.."
 }
 
 test "context carries on past a companion" {
-  var items = items_of(".....R")
+  var items = items_from(".....R")
   items[5].companions = [4]
   expect picture(items, 43, 3) == "..####"
 }
 
 test "with nothing chosen, the list's start and end are kept" {
-  expect picture(items_of("........"), 33, 3) == "##.....#"
+  expect picture(items_from("........"), 33, 3) == "##.....#"
 }
 
 test "an item that was passed over gets in once a marker has shrunk" {
-  var items = items_of("1.........9")
+  var items = items_from("1.........9")
   items[0].size = 0
-  expect trim(items, 11, count => "{count}".size) == [
-    :kept(Span { start: 0, end: 1 }),
-    :omitted(Span { start: 1, end: 10 }),
-    :kept(Span { start: 10, end: 11 }),
-  ]
+  expect trim(items, 11, count => "{count}".size) == [kept(0, 1), omitted(1, 10), kept(10, 11)]
 }
 
 // Walking the chain again for each item would take this past the time limit.
 test "a chain of fifty thousand companions is kept as far as it fits" {
   items =
     List.filled_by(50_000, at => Item { size: 10, priority: at + 1, companions: [max(at - 1, 0)] })
-  expect trim(items, 250_003, _ => 3)
-    == [:kept(Span { start: 0, end: 25_000 }), :omitted(Span { start: 25_000, end: 50_000 })]
+  expect trim(items, 250_003, _ => 3) == [kept(0, 25_000), omitted(25_000, 50_000)]
 }
 
 test "the largest budget is met exactly by the largest sizes" {
   items = List.filled(256, Item { size: 1 << 56, priority: 1 })
-  expect trim(items, Int.max_value(), _ => (1 << 56) - 1)
-    == [:kept(Span { start: 0, end: 127 }), :omitted(Span { start: 127, end: 256 })]
+  expect trim(items, Int.max_value(), _ => (1 << 56) - 1) == [kept(0, 127), omitted(127, 256)]
 }
-
-fn kept(start: Size, end: Size) -> Piece { :kept(Span { start, end }) }
-fn omitted(start: Size, end: Size) -> Piece { :omitted(Span { start, end }) }
-fn cut_to(at: Size, size: Size) -> Piece { :cut(Cut { at, size }) }
-
-fn items_sized(sizes: [Size]) -> List<Item> { sizes.map(size => Item { size }) }
 
 test "a required item and its companion come in at their least sizes, and share the rest" {
   var items = items_sized([50, 200, 50, 300])
@@ -278,7 +243,7 @@ test "huge items are cut at once" {
 }
 
 test "a short gap is filled with whole items and companions, or not at all" {
-  var items = items_of("R.R.....").map(item => Item { ..item, least_size: 2 })
+  var items = items_from("R.R.....").map(item => Item { ..item, least_size: 2 })
   expect picture(items, 24, 10) == "/#/....."
   expect picture(items, 22, 9) == "/./....."
 
@@ -315,13 +280,13 @@ test "a higher priority grows before the next comes in, and priority 0 grows las
 }
 
 test "a required item grows by its own priority, even if no other item has it" {
-  var items = items_of("R..5")
+  var items = items_from("R..5")
   items[0] = Item { size: 100, least_size: 20, is_required: true, priority: each(6, 5, 4) }
   expect picture(items, 50, 3) == if items[0].priority == 6 { "/..." } else { "/..#" }
 }
 
 test "a companion grows by its own priority" {
-  var items = items_of("...9..5")
+  var items = items_from("...9..5")
   items[3].companions = [0]
   items[0] = Item { size: 100, least_size: 20, priority: each(6, 5, 0) }
   expect picture(items, 50, 3) == if items[0].priority == 6 { "/..#..." } else { "/..#..#" }
@@ -334,7 +299,7 @@ test "context comes whole or not at all" {
 }
 
 test "the companions of context come whole or not at all" {
-  var items = items_of(".....R")
+  var items = items_from(".....R")
   items[4].companions = [0]
   items[0] = Item { size: 30, least_size: 1 }
   expect picture(items, 52, 3) == ".....#"
@@ -415,7 +380,7 @@ test "context comes whole, whatever its ample size" {
 }
 
 test "a short gap is filled with whole items, whatever their ample sizes" {
-  items = items_of("R.R.....").map(item => Item { ..item, least_size: 2, ample_size: 3 })
+  items = items_from("R.R.....").map(item => Item { ..item, least_size: 2, ample_size: 3 })
   expect trim(items, 26, _ => 10) == [cut_to(0, 3), kept(1, 2), cut_to(2, 3), omitted(3, 8)]
 }
 
@@ -456,7 +421,7 @@ test "room that context frees goes first to an item that's short of its ample si
 }
 
 test "context goes on past a companion that's cut to its ample size" {
-  var items = items_of(".....R")
+  var items = items_from(".....R")
   items[5].companions = [4]
   items[4] = Item { size: 100, least_size: 5, ample_size: 20 }
   expect trim(items, 53, _ => 3) == [omitted(0, 2), kept(2, 4), cut_to(4, 20), kept(5, 6)]

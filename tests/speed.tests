@@ -1,7 +1,8 @@
 // Long lists whose companions are scattered, which have to be trimmed within a test's time limit.
 
 import random
-import trim { Cut, Item, Piece, Shortfall, Span, trim }
+import trim { Item, Piece, Shortfall, trim }
+import ./examples { cut_to, kept, omitted }
 import ./room { call_with }
 
 // Two jobs write to a log in turns, and each line needs the line before it from the same job. The
@@ -13,13 +14,13 @@ fn two_jobs(count: Size, other_sizes: [Size]) -> List<Item> {
   })
 }
 
-// The result that has the first job's first `kept` lines, and no others.
-fn first_job_only(kept: Size, count: Size) -> List<Piece> {
-  List.filled_by(2 * kept, at => {
+// The result that has the first job's first `shown` lines, and no others.
+fn first_job_only(shown: Size, count: Size) -> List<Piece> {
+  List.filled_by(2 * shown, at => {
     if at % 2 == 0 {
-      :kept(Span { start: at, end: at + 1 })
+      kept(at, at + 1)
     } else {
-      :omitted(Span { start: at, end: if at == 2 * kept - 1 { count } else { at + 1 } })
+      omitted(at, if at == 2 * shown - 1 { count } else { at + 1 })
     }
   })
 }
@@ -44,7 +45,7 @@ test "a long chain of short gaps is still filled once that makes the total small
   items[1].size = 10_000
   items[19_999].size = 1_000_000
   expect trim(items, 10_000 * 30 + 10_000 + 9_998 * 10 + 12, _ => 12)
-    == [:kept(Span { start: 0, end: 19_999 }), :omitted(Span { start: 19_999, end: 20_000 })]
+    == [kept(0, 19_999), omitted(19_999, 20_000)]
 }
 
 type Ranking = latest_first | earliest_first | scattered | one_job | one_job_required
@@ -91,11 +92,8 @@ const huge = 1_000_000_000
 test "fifty thousand lines, each with its own priority, grow in turn" {
   items =
     List.filled_by(50_000, at => Item { size: 100 * huge, least_size: huge, priority: 50_000 - at })
-  expect trim(items, 4_000_062 * huge, _ => 12 * huge) == [
-    :kept(Span { start: 0, end: 40_000 }),
-    :cut(Cut { at: 40_000, size: 50 * huge }),
-    :omitted(Span { start: 40_001, end: 50_000 }),
-  ]
+  expect trim(items, 4_000_062 * huge, _ => 12 * huge)
+    == [kept(0, 40_000), cut_to(40_000, 50 * huge), omitted(40_001, 50_000)]
 }
 
 // The first line of every three is required. The second doesn't fit at its turn, but the third
@@ -129,8 +127,7 @@ test "fifty thousand lines stop at their ample sizes, and then take what's left 
   })
 
   expect trim(items, (40_000 * 100 + 10_000 * 2) * huge, _ => huge)
-    == [Piece.kept(Span { start: 0, end: 40_000 })]
-      + List.filled_by(10_000, i => Piece.cut(Cut { at: 40_000 + i, size: 2 * huge }))
+    == [kept(0, 40_000)] + List.filled_by(10_000, i => cut_to(40_000 + i, 2 * huge))
 }
 
 // Each item outranks those before it, and needs some of the `reach` just before it. They're drawn
@@ -150,9 +147,7 @@ fn latest_first(count: Size, size: Size, companion_count: Size, reach: Int) -> L
   items
 }
 
-fn first_only(kept: Size, count: Size) -> List<Piece> {
-  [:kept(Span { start: 0, end: kept }), :omitted(Span { start: kept, end: count })]
-}
+fn first_only(shown: Size, count: Size) -> List<Piece> { [kept(0, shown), omitted(shown, count)] }
 
 test "tokens that each need an earlier one use the whole budget, however many there are" {
   count = each(1_100, 3_000, 50_000)
@@ -198,5 +193,5 @@ test "a hundred and fifty thousand items are cut in time when markers grow with 
   })
 
   expect trim(items, 150_001, count => count + 1)
-    == List.filled_by(150_000, at => Piece.cut(Cut { at, size: if at == 765 { 2 } else { 1 } }))
+    == List.filled_by(150_000, at => cut_to(at, if at == 765 { 2 } else { 1 }))
 }
