@@ -209,13 +209,6 @@ test "an item that was passed over gets in once a marker has shrunk" {
   expect trim(items, 11, count => "{count}".size) == [kept(0, 1), omitted(1, 10), kept(10, 11)]
 }
 
-// Walking the chain again for each item would take this past the time limit.
-test "a chain of fifty thousand companions is kept as far as it fits" {
-  items =
-    List.filled_by(50_000, at => Item { size: 10, priority: at + 1, companions: [max(at - 1, 0)] })
-  expect trim(items, 250_003, _ => 3) == [kept(0, 25_000), omitted(25_000, 50_000)]
-}
-
 test "the largest budget is met exactly by the largest sizes" {
   items = List.filled(256, Item { size: 1 << 56, priority: 1 })
   expect trim(items, Int.max_value(), _ => (1 << 56) - 1) == [kept(0, 127), omitted(127, 256)]

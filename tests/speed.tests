@@ -1,9 +1,20 @@
-// Long lists whose companions are scattered, which have to be trimmed within a test's time limit.
+// Long lists that have to be trimmed within a test's time limit. Each group below is a shape that
+// would take minutes if it were done the plain way.
 
 import random
 import trim { Item, Piece, Shortfall, trim }
 import ./examples { cut_to, kept, omitted }
-import ./room { call_with }
+import ./room { Call, call_with }
+
+const huge = 1_000_000_000
+
+// Chains of companions, which mustn't be walked again for each of their items.
+
+test "a chain of fifty thousand companions is kept as far as it fits" {
+  items =
+    List.filled_by(50_000, at => Item { size: 10, priority: at + 1, companions: [max(at - 1, 0)] })
+  expect trim(items, 250_003, _ => 3) == [kept(0, 25_000), omitted(25_000, 50_000)]
+}
 
 // Two jobs write to a log in turns, and each line needs the line before it from the same job. The
 // first job's lines take 30, and the second's take each of `other_sizes` in rotation.
@@ -87,7 +98,62 @@ test "any long log of several jobs is trimmed in time, and not by giving up earl
   call.expect_no_priority_left_out(call.pieces() catch Shortfall(_) { return })
 }
 
-const huge = 1_000_000_000
+// Large groups of companions, which thousands of items each need and few have room for.
+
+// Each item outranks those before it, and needs some of the `reach` just before it. The exact
+// answers below depend on this way of drawing them.
+fn latest_first(count: Size, size: Size, companion_count: Size, reach: Int) -> List<Item> {
+  var items = List<Item>(), x = 1
+  for at in 0..count {
+    var companions = List<Int>()
+    for _ in 0..companion_count {
+      x = x * 48_271 % 2_147_483_647
+      companions.push(max(at - 1 - x % reach, 0))
+    }
+
+    items.push(Item { size, priority: at + 1, companions })
+  }
+
+  items
+}
+
+fn first_only(shown: Size, count: Size) -> List<Piece> { [kept(0, shown), omitted(shown, count)] }
+
+test "tokens that each need an earlier one use the whole budget, however many there are" {
+  count = each(1_100, 3_000, 50_000)
+  expect trim(latest_first(count, 1, 1, 9), 1_000, _ => 20) == first_only(980, count)
+}
+
+test "short lines that each need an earlier one use the whole budget, even with a long marker" {
+  expect trim(latest_first(50_000, 10, 1, 9), 20_000, _ => 120) == first_only(1_988, 50_000)
+}
+
+test "two hundred thousand targets that each need two earlier ones are trimmed in time" {
+  set_time_limit(30s)
+  pieces = trim(latest_first(200_000, 1, 2, 1_000), 160_000, _ => 1)
+  expect pieces.sum(piece => if piece is :kept(span) { span.count() } else { 1 }) == 160_000
+  expect pieces.any(piece => piece is :kept(span) and span.end > 170_000)
+}
+
+// In each of these, thousands of items need groups that are nearly as large as the budget.
+test "long lists are trimmed in time however many companions their items need, and from how far" {
+  set_time_limit(60s)
+  (count, companion_count, reach, size, marker) = each(
+    (200_000, 3, 1_000, 1, 1),
+    (200_000, 2, 10_000, 1, 0),
+    (100_000, 2, 1_000, 1, 20),
+    (100_000, 2, 1_000, 10, 12),
+  )
+
+  call = call_with(latest_first(count, size, companion_count, reach), count * size / 2, _ => marker)
+  pieces = call.pieces()
+  call.expect_no_priority_left_out(pieces)
+
+  // Giving up on the large groups would keep just the list's first half, or less.
+  expect pieces.any(piece => piece is :kept(span) and span.end > count / 2)
+}
+
+// Cut items, which mustn't grow by one unit or one turn at a time.
 
 test "fifty thousand lines, each with its own priority, grow in turn" {
   items =
@@ -130,57 +196,29 @@ test "fifty thousand lines stop at their ample sizes, and then take what's left 
     == [kept(0, 40_000)] + List.filled_by(10_000, i => cut_to(40_000 + i, 2 * huge))
 }
 
-// Each item outranks those before it, and needs some of the `reach` just before it. They're drawn
-// as in the owner's cases.
-fn latest_first(count: Size, size: Size, companion_count: Size, reach: Int) -> List<Item> {
-  var items = List<Item>(), x = 1
-  for at in 0..count {
-    var companions = List<Int>()
-    for _ in 0..companion_count {
-      x = x * 48_271 % 2_147_483_647
-      companions.push(max(at - 1 - x % reach, 0))
-    }
+// Items that each only make way for one or two more, which mustn't cost a pass over the list each.
 
-    items.push(Item { size, priority: at + 1, companions })
-  }
+const long_count = 120_000
 
-  items
+// A list that repeats a pattern. The items that have a priority get a random one.
+fn repeating(pattern: [Item]) -> List<Item> {
+  var rng = random.new(1)
+  List.filled_by(long_count, at => {
+    item = pattern[at % pattern.size]
+    Item { ..item, priority: if item.priority > 0 { rng.between(1, long_count) } else { 0 } }
+  })
 }
 
-fn first_only(shown: Size, count: Size) -> List<Piece> { [kept(0, shown), omitted(shown, count)] }
-
-test "tokens that each need an earlier one use the whole budget, however many there are" {
-  count = each(1_100, 3_000, 50_000)
-  expect trim(latest_first(count, 1, 1, 9), 1_000, _ => 20) == first_only(980, count)
+fn cuttable(least_size: Size) -> Item {
+  Item { size: huge, least_size, ample_size: least_size, priority: 1 }
 }
 
-test "so do short lines with a long marker" {
-  expect trim(latest_first(50_000, 10, 1, 9), 20_000, _ => 120) == first_only(1_988, 50_000)
-}
-
-test "two hundred thousand targets that each need two earlier ones are trimmed in time" {
-  set_time_limit(30s)
-  pieces = trim(latest_first(200_000, 1, 2, 1_000), 160_000, _ => 1)
-  expect pieces.sum(piece => if piece is :kept(span) { span.count() } else { 1 }) == 160_000
-  expect pieces.any(piece => piece is :kept(span) and span.end > 170_000)
-}
-
-// In each of these, thousands of items need groups that are nearly as large as the budget.
-test "long lists are trimmed in time however many companions their items need, and from how far" {
-  set_time_limit(60s)
-  (count, companion_count, reach, size, marker) = each(
-    (200_000, 3, 1_000, 1, 1),
-    (200_000, 2, 10_000, 1, 0),
-    (100_000, 2, 1_000, 1, 20),
-    (100_000, 2, 1_000, 10, 12),
-  )
-
-  call = call_with(latest_first(count, size, companion_count, reach), count * size / 2, _ => marker)
-  pieces = call.pieces()
-  call.expect_no_priority_left_out(pieces)
-
-  // Giving up on the large groups would keep just the list's first half, or less.
-  expect pieces.any(piece => piece is :kept(span) and span.end > count / 2)
+fn Call.expect_kept(self, kept_count: Size) {
+  pieces = @pieces()
+  expect pieces.sum(piece => if piece is :omitted(_) { 0 } else { piece.span().count() })
+    == kept_count
+  @expect_no_priority_left_out(pieces)
+  @expect_no_context_left_out(pieces)
 }
 
 // Only an item at an end of the gap fits, until the last one frees 1.
@@ -194,4 +232,53 @@ test "a hundred and fifty thousand items are cut in time when markers grow with 
 
   expect trim(items, 150_001, count => count + 1)
     == List.filled_by(150_000, at => cut_to(at, if at == 765 { 2 } else { 1 }))
+}
+
+test "only the ends of a gap fit, since a marker grows by an item's size for each" {
+  set_time_limit(30s)
+  (base, slope) = each((1, 1), (12, 3))
+  call_with(repeating([cuttable(slope)]), base + slope * long_count, count => base + slope * count)
+    .expect_kept(long_count)
+}
+
+test "only the ends of a gap fit, since there's no room for a second marker" {
+  set_time_limit(30s)
+  call_with(repeating([cuttable(1)]), 1_100_000, _ => 1_000_000).expect_kept(100_000)
+}
+
+test "a little room passes from one gap of two to the next" {
+  set_time_limit(30s)
+  var items = repeating([Item { size: 10, is_required: true }, cuttable(6), cuttable(6)])
+  for at in 0..long_count { items[at].priority = 1 + at * 7_919 % 1_009 }
+  call_with(items, long_count / 3 * 22 + 6, _ => 12).expect_kept(long_count)
+}
+
+test "each item's context frees the room for another item" {
+  set_time_limit(30s)
+  items = repeating([Item { size: huge }, cuttable(1), Item { size: 0 }])
+  call_with(items, long_count + 2, count => count + 1).expect_kept(long_count / 3 * 2)
+}
+
+test "each side of the context takes the only room, and then frees it for another" {
+  set_time_limit(30s)
+  required = Item { size: 1, priority: 1, is_required: true }
+  items = repeating([required, Item { size: 2 }, Item { size: 0 }, Item { size: huge }])
+  call_with(items, long_count / 4 * 5 + 1, count => count + 1).expect_kept(long_count / 4 * 3)
+}
+
+// The chain is ruled out before the second item, as context, shrinks the one large marker.
+test "a scattered chain that was ruled out gets in link by link" {
+  set_time_limit(30s)
+  required = Item { size: 1, is_required: true }
+  var items =
+    [required, Item { size: 0 }, Item { size: huge }] + repeating([required, cuttable(11)])
+  links = List.filled_by(long_count / 2, link => 4 + 2 * (link * 7_919 % (long_count / 2)))
+  for link, at in links {
+    items[at].priority = link + 1
+    items[at].companions = [links[max(link - 1, 0)]]
+  }
+
+  budget = 1 + 1_000_000 + long_count / 2 * 11
+  call_with(items, budget, count => if count == 2 { 1_000_000 } else { 10 })
+    .expect_kept(long_count + 2)
 }
