@@ -57,11 +57,27 @@ test "a required item and its companion stop at their ample sizes, which a short
   expect trim(items, 160, _ => 10) == [cut_to(0, 30), omitted(1, 2), kept(2, 3), cut_to(3, 70)]
 }
 
+test "a required item only reaches its ample size early if it has a priority" {
+  var items = List.filled(21, Item { size: 40, priority: 1 })
+  items[0] = Item { size: 500, least_size: 30, ample_size: 100, is_required: true }
+  expect trim(items, 400, _ => 10) == [cut_to(0, 30), kept(1, 10), omitted(10, 21)]
+
+  items[0].priority = 2
+  expect trim(items, 400, _ => 10) == [cut_to(0, 110), kept(1, 8), omitted(8, 21)]
+}
+
 test "room that nothing else uses takes an item past its ample size" {
   expect trim(long_error(60), 125, _ => 10)
     == [omitted(0, 2), kept(2, 3), cut_to(3, 65), kept(4, 5), omitted(5, 7)]
   expect trim(long_error(60), 619, _ => 10) == [kept(0, 3), cut_to(3, 499), kept(4, 7)]
   expect trim(long_error(60), 620, _ => 10) == [kept(0, 7)]
+}
+
+test "a long error between long lines takes all the room" {
+  var items =
+    items_sized([900, 1_220, 900]).map(item => Item { ..item, least_size: 60, ample_size: 100 })
+  items[1].priority = 1
+  expect trim(items, 400, _ => 10) == [omitted(0, 1), cut_to(1, 380), omitted(2, 3)]
 }
 
 test "room past the ample sizes is shared in the usual order, and can make an item whole" {

@@ -11,6 +11,12 @@ test "context grows evenly, starting before the most important item" {
   expect picture(items, 109, 3) == "..#####...#####.."
 }
 
+test "two chosen items side by side get context as one stretch, starting beside the higher" {
+  items = items_from("...19....")
+  expect trim(items, 36, _ => 3) == [omitted(0, 3), kept(3, 6), omitted(6, 9)]
+  expect trim(items, 56, _ => 3) == [omitted(0, 2), kept(2, 7), omitted(7, 9)]
+}
+
 test "a required item gets context before one with any priority" {
   items = items_from("...9......R...")
   expect picture(items, 39, 3) == "...#.....##..."

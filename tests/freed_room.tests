@@ -9,6 +9,16 @@ test "an item that was passed over gets in once a marker has shrunk" {
   expect trim(items, 11, count => "{count}".size) == [kept(0, 1), omitted(1, 10), kept(10, 11)]
 }
 
+test "room that an item frees goes to the rest of its priority before a cut item grows" {
+  var items = items_sized([100, 20, 100, 20, 6, 100])
+  for at in [1, 3] { items[at].is_required = true }
+  items[0] = Item { size: 100, least_size: 10, priority: 2 }
+  items[2] = Item { size: 100, least_size: 4, priority: 1 }
+  items[4].priority = 1
+  expect trim(items, 80, _ => 10)
+    == [cut_to(0, 20), kept(1, 2), cut_to(2, 4), kept(3, 5), omitted(5, 6)]
+}
+
 test "room that context frees goes to the items that are cut" {
   var items = items_sized([500, 4, 100])
   items[0] = Item { size: 500, least_size: 30, priority: 1 }

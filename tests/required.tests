@@ -1,7 +1,7 @@
 // Required items, and the shortfall when they don't fit.
 
 import trim { Item, Shortfall, trim }
-import ./examples { items_from, kept, omitted, picture }
+import ./examples { cut_to, items_from, kept, omitted, picture }
 
 test "required items stay, with a marker in each gap" {
   expect trim(items_from("..RR..."), 26, _ => 3) == [omitted(0, 2), kept(2, 4), omitted(4, 7)]
@@ -14,6 +14,17 @@ test "a required item comes before any priority" {
 test "the shortfall counts the markers" {
   expect picture(items_from("..R..R"), 25, 3) fails Shortfall { needed: 26, missing: 1 }
   expect picture(items_from("..R..R"), 26, 3) == "..#..#"
+}
+
+test "a shortfall counts a marker where a cut item would take less" {
+  items = [
+    Item { size: 20, is_required: true },
+    Item { size: 100, least_size: 4, priority: 1 },
+    Item { size: 20, is_required: true },
+  ]
+
+  expect trim(items, 44, _ => 10) fails Shortfall { needed: 50, missing: 6 }
+  expect trim(items, 50, _ => 10) == [kept(0, 1), cut_to(1, 10), kept(2, 3)]
 }
 
 test "a marker's size can depend on its count" {

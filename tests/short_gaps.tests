@@ -1,7 +1,7 @@
 // Gaps whose items are kept because their marker would be no smaller.
 
 import trim { Item, Shortfall, trim }
-import ./examples { cut_to, items_from, kept, omitted, picture }
+import ./examples { cut_to, items_from, items_sized, kept, omitted, picture }
 
 test "a gap that's no larger than its marker is kept instead" {
   expect picture(items_from(".R.R....."), 50, 10) == "####....."
@@ -45,6 +45,15 @@ test "a short gap is filled along with its companions" {
   var items = items_from("R.R.R.....")
   items[1].companions = [3]
   expect picture(items, 65, 15) == "#####....."
+}
+
+test "the short gap before an item is tried before the one after it" {
+  var items = items_sized([100, 5, 1, 20, 1, 5, 1])
+  items[5] = Item { size: 5, is_required: true, companions: [3] }
+  items[4].companions = [2]
+  items[6].companions = [1]
+  expect trim(items, 43, _ => 10) == [omitted(0, 1), kept(1, 7)]
+  expect trim(items, 42, _ => 10) fails Shortfall { needed: 43, missing: 1 }
 }
 
 test "a short gap is filled with whole items and companions, or not at all" {
