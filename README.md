@@ -111,7 +111,7 @@ While it chooses:
 - `stet add` says that the package has 7 loops that may not terminate, because it doesn't run the proofs. `stet prove deps` does, and a program that has `must terminate` and `must not panic` can call `trim`.
 
 ## What's only tested
-- **Which other items get in:** that they take their turns in the ranked order, that one which lacks a companion, or needs a short gap filled, is only passed over if it doesn't fit, how context widens, and that short gaps are filled. The proofs would allow a result with no context, or with a lower priority in place of a higher one. [tests/model.tests](tests/model.tests) compares the choice with a plain version of "How it chooses", on generated lists of up to 200 items. [tests/room.tests](tests/room.tests) checks that no line of context is left out if it has its companions and fits.
+- **Which other items get in:** that they take their turns in the ranked order, that one which lacks a companion, or needs a short gap filled, is only passed over if it doesn't fit, how context widens, and that short gaps are filled. The proofs would allow a result with no context, or with a lower priority in place of a higher one. [tests/model.tests](tests/model.tests) compares the choice with a plain version of "How it chooses", on generated lists of up to 200 items. [tests/freed_room.tests](tests/freed_room.tests) checks that no line of context is left out if it has its companions and fits.
 - **Which items are cut, and to what sizes:** when they grow, which of them gets the room, and that context and short gaps come whole. The same plain version checks those, handing out one unit at a time.
 - **That the lower priorities and the context get the room** that an item leaves at its ample size. The plain version checks that too. So does a test that doesn't use it, in which what a required item has past its ample size never costs another item room.
 - **The shortcuts:** that giving up on refused items changes nothing with one marker size and no size or least size smaller than that, and that they leave out no context that has its companions and fits. Lists of 20,000 to 200,000 items, in shapes that need the shortcuts, are trimmed within a test's time limit.

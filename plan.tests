@@ -1,7 +1,9 @@
 // These start with an allowance used up, so that the shortcuts are taken on short lists too.
 
 import random
-import ./tests/room { Call, call_with, random_call }
+import ./tests/helpers/calls { Call, call_with }
+import ./tests/helpers/generators { random_chains, random_freeing_call }
+import ./tests/helpers/left_out { expect_no_context_left_out, expect_no_priority_left_out }
 import ./trim { Piece }
 
 fn plan_for(items: [Item], marker: Size) -> Plan {
@@ -95,31 +97,11 @@ test "with no allowance for passes, a late item still grows before it has contex
   items[3] = Item { size: 100, least_size: 12, ample_size: each(13, 15), priority: 1 }
   items[4].size = 12
   call = call_with(items, 1 + 995, omitted => 10 * omitted + 5)
-  var plan = Plan { ..Plan(items, call.markers), pass_allowance: Allowance(0) }
+  var plan = Plan { ..Plan(items, call.marker_sizes), pass_allowance: Allowance(0) }
   plan.keep_required()
   plan.spend(call.budget)
   expect plan.selection.allowed[3] == items[3].ample_size
   expect plan.selection.has(4) == (items[3].ample_size == 13)
-}
-
-// Most items need one of the few before them, so the groups are large enough for the shortcuts. A
-// marker is often many times an item's size.
-fn random_chains(edit rng: random.Rng, count: Size) -> Call {
-  reach = rng.between(1, 6)
-  largest = rng.between(1, 8)
-  is_latest_first = rng.below(2) == 0
-  items = List.filled_by(count, at => Item {
-    size: rng.between(1, largest),
-    least_size: rng.between(0, 3),
-    ample_size: rng.between(0, 6),
-    priority: if rng.below(8) == 0 { 0 } else if is_latest_first { at } else { rng.below(9) },
-    companions: if rng.below(80) == 0 { [] } else { [max(at - rng.between(1, reach), 0)] },
-  })
-
-  base = rng.between(0, 30)
-  slope = rng.between(0, 2)
-  budget = rng.between(base, base + items.sum(item => item.size))
-  call_with(items, budget, omitted => base + omitted * slope / 4)
 }
 
 test "whatever shortcuts are taken, nothing is left out that has its companions and would fit" (
@@ -128,13 +110,13 @@ test "whatever shortcuts are taken, nothing is left out that has its companions 
   var rng = random.new(seed)
   for count in 20..=200 by 20 {
     call = if rng.below(3) == 0 {
-      random_call(edit rng, count)
+      random_freeing_call(edit rng, count)
     } else {
       random_chains(edit rng, count)
     }
 
     var plan = Plan {
-      ..Plan(call.items, call.markers),
+      ..Plan(call.items, call.marker_sizes),
       item_allowance: Allowance(0),
       gap_allowance: Allowance(rng.between(-1_000, 1_000)),
       search_allowance: Allowance(rng.between(-500, 500)),
@@ -146,7 +128,7 @@ test "whatever shortcuts are taken, nothing is left out that has its companions 
     if plan.selection.total > call.budget { continue }
     plan.spend(call.budget)
     pieces = plan.selection.pieces()
-    call.expect_no_priority_left_out(pieces)
-    call.expect_no_context_left_out(pieces)
+    expect_no_priority_left_out(call, pieces)
+    expect_no_context_left_out(call, pieces)
   }
 }

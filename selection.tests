@@ -1,4 +1,4 @@
-import ./tests/examples { cut_to, kept, omitted }
+import ./tests/helpers/examples { cut_to, kept, omitted }
 
 // Every size is a different power of two, so a total shows just what was counted.
 fn five_items() -> Selection { Selection([1, 2, 4, 8, 16], [0, 32, 64, 128, 256, 512]) }

@@ -1,6 +1,6 @@
 // The call as a whole. Each other subject has a file in tests/.
 
-import ./tests/examples { items_from, items_sized, kept, omitted }
+import ./tests/helpers/examples { items_from, items_sized, kept, omitted }
 
 test "a list that fits comes back whole" {
   expect trim(items_from(".R."), 30, _ => 99) == [kept(0, 3)]

@@ -1,7 +1,7 @@
 // How far a cut item grows while something else could use the room.
 
 import trim { Item, Shortfall, trim }
-import ./examples { cut_to, items_sized, kept, omitted }
+import ./helpers/examples { cut_to, items_sized, kept, omitted }
 
 // A long error with three short lines on each side.
 fn long_error(ample_size: Size) -> List<Item> {

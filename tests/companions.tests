@@ -1,7 +1,7 @@
 // The companions that an item brings with it, and those that aren't in the list.
 
 import trim { NoSuchCompanion, Shortfall }
-import ./examples { items_from, picture }
+import ./helpers/examples { items_from, picture }
 
 test "companions are kept, and so are theirs" {
   var items = items_from("......R..")

@@ -1,7 +1,7 @@
 // The context around the items that are kept for their own sake.
 
 import trim { Item, trim }
-import ./examples { cut_to, items_from, items_sized, kept, omitted, picture }
+import ./helpers/examples { cut_to, items_from, items_sized, kept, omitted, picture }
 
 test "context grows evenly, starting before the most important item" {
   items = items_from("....1.......9....")

@@ -1,7 +1,7 @@
 // Which items are cut, and how they grow.
 
 import trim { Item, Shortfall, trim }
-import ./examples { cut_to, items_from, items_sized, kept, omitted, picture }
+import ./helpers/examples { cut_to, items_from, items_sized, kept, omitted, picture }
 
 test "an item isn't cut if its least size is 0, or isn't below its size" {
   items = [Item { size: 50, least_size: each(0, 50, 80), is_required: true }]

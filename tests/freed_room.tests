@@ -1,7 +1,10 @@
 // Where the room goes when keeping an item shrinks a marker, or does away with one.
 
-import trim { Item, trim }
-import ./examples { cut_to, items_from, items_sized, kept, omitted }
+import random
+import trim { Item, Shortfall, trim }
+import ./helpers/examples { cut_to, items_from, items_sized, kept, omitted }
+import ./helpers/generators { random_freeing_call }
+import ./helpers/left_out { expect_no_context_left_out, expect_no_priority_left_out }
 
 test "an item that was passed over gets in once a marker has shrunk" {
   var items = items_from("1.........9")
@@ -92,4 +95,20 @@ test "context from the list's ends goes on after an item gets in late" {
   items[3].priority = 1
   expect trim(items, 26, count => 3 * count + 1)
     == [kept(0, 2), omitted(2, 3), kept(3, 5), omitted(5, 8)]
+}
+
+test "no item with a priority is left out if it would fit" (seed: u64) {
+  var rng = random.new(seed)
+  for count in 1..=60 {
+    call = random_freeing_call(edit rng, count)
+    expect_no_priority_left_out(call, call.pieces() catch Shortfall(_) { continue })
+  }
+}
+
+test "no context is left out if it would fit" (seed: u64) {
+  var rng = random.new(seed)
+  for count in 1..=60 {
+    call = random_freeing_call(edit rng, count)
+    expect_no_context_left_out(call, call.pieces() catch Shortfall(_) { continue })
+  }
 }

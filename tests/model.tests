@@ -3,13 +3,11 @@
 
 import random
 import trim { Item, Piece, Shortfall, trim }
-import ./room { random_call }
+import ./helpers/calls { Kept, kept_by }
+import ./helpers/generators { random_freeing_call }
 
 // `markers` has a size for each count, from 0 to the list's length.
 data Problem { items: List<Item>, markers: List<Size> }
-
-// Each kept position and the size that it's allowed, in the order that they were added.
-type Kept = Map<Int, Int>
 
 fn Problem.size_of(self, kept: Kept) -> Int {
   var total = 0, start = 0
@@ -171,19 +169,6 @@ fn Problem.expect_same_choice(self, budget: Int) {
   expect kept_by(@items, trim(@items, budget, count => @markers[count])) == expected
 }
 
-fn kept_by(items: [Item], pieces: [Piece]) -> Kept {
-  var kept = Map<Int, Int>()
-  for piece in pieces {
-    match piece {
-      :kept(span) => for at in span.start..span.end { kept[at] = items[at].size }
-      :cut(cut) => kept[cut.at] = cut.size
-      :omitted(_) => {}
-    }
-  }
-
-  kept
-}
-
 // Stet's own generated lists have few ordinary items, which leaves little to be context. Here each
 // list has its own share of each kind of item, and the sizes are small so that ties are common.
 fn random_problem(edit rng: random.Rng, count: Int) -> Problem {
@@ -279,8 +264,8 @@ test "long lists with ample sizes are cut as the plain version does" (seed: u64)
 test "lists in which items often free room are trimmed as the plain version does" (seed: u64) {
   var rng = random.new(seed)
   for count in 1..=40 {
-    call = random_call(edit rng, count)
-    Problem { items: call.items, markers: call.markers }.expect_same_choice(call.budget)
+    call = random_freeing_call(edit rng, count)
+    Problem { items: call.items, markers: call.marker_sizes }.expect_same_choice(call.budget)
   }
 }
 

@@ -1,6 +1,6 @@
 // The order in which items with a priority come in, and which are passed over.
 
-import ./examples { items_from, picture }
+import ./helpers/examples { items_from, picture }
 
 test "higher priorities go first, and equal ones in the list's order" {
   items = items_from(".1..5..9..5.")

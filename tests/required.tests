@@ -1,7 +1,7 @@
 // Required items, and the shortfall when they don't fit.
 
 import trim { Item, Shortfall, trim }
-import ./examples { cut_to, items_from, kept, omitted, picture }
+import ./helpers/examples { cut_to, items_from, kept, omitted, picture }
 
 test "required items stay, with a marker in each gap" {
   expect trim(items_from("..RR..."), 26, _ => 3) == [omitted(0, 2), kept(2, 4), omitted(4, 7)]

@@ -1,7 +1,7 @@
 // Gaps whose items are kept because their marker would be no smaller.
 
 import trim { Item, Shortfall, trim }
-import ./examples { cut_to, items_from, items_sized, kept, omitted, picture }
+import ./helpers/examples { cut_to, items_from, items_sized, kept, omitted, picture }
 
 test "a gap that's no larger than its marker is kept instead" {
   expect picture(items_from(".R.R....."), 50, 10) == "####....."

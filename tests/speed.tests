@@ -3,8 +3,9 @@
 
 import random
 import trim { Item, Piece, Shortfall, trim }
-import ./examples { cut_to, kept, omitted }
-import ./room { Call, call_with }
+import ./helpers/examples { cut_to, kept, omitted }
+import ./helpers/calls { Call, call_with }
+import ./helpers/left_out { expect_no_context_left_out, expect_no_priority_left_out }
 
 const huge = 1_000_000_000
 
@@ -95,7 +96,7 @@ test "any long log of several jobs is trimmed in time, and not by giving up earl
   items = random_log(edit rng, 20_000, Ranking.all[rng.below(Ranking.all.size)], shortest)
   budget = items.sum(item => item.size) * rng.between(1, 9) / 10
   call = call_with(items, budget, _ => marker)
-  call.expect_no_priority_left_out(call.pieces() catch Shortfall(_) { return })
+  expect_no_priority_left_out(call, call.pieces() catch Shortfall(_) { return })
 }
 
 // Large groups of companions, which thousands of items each need and few have room for.
@@ -147,7 +148,7 @@ test "long lists are trimmed in time however many companions their items need, a
 
   call = call_with(latest_first(count, size, companion_count, reach), count * size / 2, _ => marker)
   pieces = call.pieces()
-  call.expect_no_priority_left_out(pieces)
+  expect_no_priority_left_out(call, pieces)
 
   // Giving up on the large groups would keep just the list's first half, or less.
   expect pieces.any(piece => piece is :kept(span) and span.end > count / 2)
@@ -217,8 +218,8 @@ fn Call.expect_kept(self, kept_count: Size) {
   pieces = @pieces()
   expect pieces.sum(piece => if piece is :omitted(_) { 0 } else { piece.span().count() })
     == kept_count
-  @expect_no_priority_left_out(pieces)
-  @expect_no_context_left_out(pieces)
+  expect_no_priority_left_out(self, pieces)
+  expect_no_context_left_out(self, pieces)
 }
 
 // Only an item at an end of the gap fits, until the last one frees 1.

@@ -1,0 +1,51 @@
+// Calls that are drawn at random.
+
+import random
+import trim { Item }
+import ./calls { Call, call_with }
+
+// Keeping an item often frees room in these. Markers grow with their counts or jump about, and many
+// items are tiny or share one companion.
+pub fn random_freeing_call(edit rng: random.Rng, count: Size) -> Call {
+  one_in = List.filled_by(4, _ => rng.between(2, 8))
+  largest = rng.between(1, 20)
+  shared = rng.below(count)
+  items = List.filled_by(count, _ => Item {
+    size: rng.between(0, if rng.below(one_in[0]) == 0 { largest } else { 2 }),
+    least_size: rng.between(0, 3),
+    ample_size: rng.between(0, 6),
+    priority: if rng.below(one_in[1]) == 0 { rng.between(1, 5) } else { 0 },
+    is_required: rng.below(3 * one_in[2]) == 0,
+    companions: match rng.below(2 * one_in[3]) {
+      0 => [shared]
+      1 => [rng.below(count)]
+      else => []
+    },
+  })
+
+  base = rng.between(0, 6)
+  slope = rng.between(0, 4)
+  spread = rng.between(0, 4)
+  budget = rng.between(0, items.sum(item => item.size))
+  call_with(items, budget, omitted => base + omitted * slope / 2 + rng.between(0, spread))
+}
+
+// Most items need one of the few before them, so the groups are large enough for the shortcuts. A
+// marker is often many times an item's size.
+pub fn random_chains(edit rng: random.Rng, count: Size) -> Call {
+  reach = rng.between(1, 6)
+  largest = rng.between(1, 8)
+  is_latest_first = rng.below(2) == 0
+  items = List.filled_by(count, at => Item {
+    size: rng.between(1, largest),
+    least_size: rng.between(0, 3),
+    ample_size: rng.between(0, 6),
+    priority: if rng.below(8) == 0 { 0 } else if is_latest_first { at } else { rng.below(9) },
+    companions: if rng.below(80) == 0 { [] } else { [max(at - rng.between(1, reach), 0)] },
+  })
+
+  base = rng.between(0, 30)
+  slope = rng.between(0, 2)
+  budget = rng.between(base, base + items.sum(item => item.size))
+  call_with(items, budget, omitted => base + omitted * slope / 4)
+}
