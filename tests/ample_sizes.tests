@@ -1,7 +1,10 @@
 // How far a cut item grows while something else could use the room.
 
+import random
 import trim { Item, Shortfall, trim }
+import ./helpers/calls { kept_by }
 import ./helpers/examples { cut_to, items_sized, kept, omitted }
+import ./helpers/generators { random_call }
 
 // A long error with three short lines on each side.
 fn long_error(ample_size: Size) -> List<Item> {
@@ -89,4 +92,34 @@ test "room past the ample sizes is shared in the usual order, and can make an it
 
   expect trim(items, 150, _ => 10) == [cut_to(0, 40), cut_to(1, 60), cut_to(2, 50)]
   expect trim(items, 223, _ => 10) == [cut_to(0, 62), cut_to(1, 61), kept(2, 3)]
+}
+
+// This doesn't go by the plain version, so it would also catch a mistake that the two share.
+test "what a required item has past its ample size never costs another item room" (seed: u64) {
+  var rng = random.new(seed)
+  var just_ample = random_call(edit rng, 20, :ample_sizes)
+  at = rng.below(20)
+  ample_size = rng.between(1, 12)
+  just_ample.items[at] = Item {
+    ..just_ample.items[at],
+    size: ample_size,
+    least_size: rng.between(1, ample_size),
+    ample_size,
+    is_required: true,
+  }
+
+  var longer = copy just_ample
+  longer.items[at].size += rng.between(1, 100)
+  for budget in 0..just_ample.whole_size() {
+    just_ample.budget = budget
+    longer.budget = budget
+    pieces = just_ample.pieces() catch Shortfall(_) { continue }
+    expected = kept_by(just_ample.items, pieces)
+    kept = kept_by(longer.items, longer.pieces())
+    expect kept.keys() == expected.keys()
+    for other, size in expected {
+      item = longer.items[other]
+      expect kept[other] >= if item.ample_size > 0 { min(size, item.ample_size) } else { size }
+    }
+  }
 }

@@ -1,7 +1,10 @@
 // The context around the items that are kept for their own sake.
 
-import trim { Item, trim }
+import random
+import trim { Item, Shortfall, trim }
+import ./helpers/calls { call_with, kept_by }
 import ./helpers/examples { cut_to, items_from, items_sized, kept, omitted, picture }
+import ./helpers/generators { random_call }
 
 test "context grows evenly, starting before the most important item" {
   items = items_from("....1.......9....")
@@ -84,4 +87,34 @@ test "context comes whole, whatever its ample size" {
     items_sized([50, 50, 30, 100, 50]).map(item => Item { ..item, least_size: 15, ample_size: 40 })
   items[2].priority = 1
   expect trim(items, 140, _ => 10) == [kept(0, 3), omitted(3, 5)]
+}
+
+fn is_chosen(item: Item) -> Bool { item.is_required or item.priority > 0 }
+
+// This doesn't go by the plain version, so it would also catch a mistake that the two share.
+test "with one marker size and no companions, context has no holes and leaves no room" (seed: u64) {
+  var rng = random.new(seed)
+  items = random_call(edit rng, 20, :no_cuts).items.map(item => Item { ..item, companions: [] })
+  marker = rng.between(0, 6)
+  for budget in 0..items.sum(item => item.size) {
+    call = call_with(items, budget, _ => marker)
+    pieces = call.pieces() catch Shortfall(_) { continue }
+    kept = kept_by(items, pieces)
+    has_chosen = kept.keys().any(at => is_chosen(items[at]))
+    for piece in pieces {
+      :kept(span) = piece else continue
+      if has_chosen {
+        expect items[span.start..span.end].any(item => is_chosen(item))
+      } else {
+        expect span.start == 0 or span.end == items.size
+      }
+
+      for beside in [span.start - 1, span.end] {
+        item = items.get(beside) else continue
+        var wider = copy kept
+        wider[beside] = item.size
+        expect call.total_for(wider) > budget
+      }
+    }
+  }
 }

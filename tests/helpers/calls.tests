@@ -11,6 +11,9 @@ pub fn call_with(take items: List<Item>, budget: Int, marker_size: fn(Size) -> S
   Call { items, budget, marker_sizes }
 }
 
+// What the whole list takes.
+pub fn Call.whole_size(self) -> Int { @items.sum(item => item.size) }
+
 pub fn Call.pieces(self) -> List<Piece> { trim(@items, @budget, count => @marker_sizes[count]) }
 
 // Each kept position, and the size that it's allowed.
@@ -35,4 +38,15 @@ pub fn kept_by(items: [Item], pieces: [Piece]) -> Kept {
 
   expect end == items.size
   kept
+}
+
+// What the kept items and the markers between them would take.
+pub fn Call.total_for(self, kept: Kept) -> Int {
+  var total = 0, start = 0
+  for end in kept.keys().sorted() + [@items.size] {
+    if end > start { total += @marker_sizes[end - start] }
+    start = end + 1
+  }
+
+  total + kept.values().sum()
 }
