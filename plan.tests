@@ -6,9 +6,7 @@ import ./tests/helpers/generators { random_chains, random_freeing_call }
 import ./tests/helpers/left_out { expect_no_context_left_out, expect_no_priority_left_out }
 import ./trim { Piece }
 
-fn plan_for(items: [Item], marker: Size) -> Plan {
-  Plan(items, List.filled_by(items.size + 1, count => if count == 0 { 0 } else { marker }))
-}
+fn plan_for(call: Call) -> Plan { Plan(call.items, call.marker_sizes) }
 
 fn Plan.finish(take self, budget: Int) -> List<Piece> {
   @keep_required()
@@ -47,8 +45,9 @@ test "if no item is smaller than a marker, ruling items out changes nothing" (se
   }
 
   budget = rng.between(marker, marker + items.sum(item => item.size))
-  hurried = Plan { ..plan_for(items, marker), item_allowance: Allowance(0) }
-  expect hurried.finish(budget) == plan_for(items, marker).finish(budget)
+  call = call_with(items, budget, _ => marker)
+  hurried = Plan { ..plan_for(call), item_allowance: Allowance(0) }
+  expect hurried.finish(budget) == plan_for(call).finish(budget)
 }
 
 // Each gap has one item of size 0, which needs the one in the next gap.
@@ -60,7 +59,8 @@ test "with no allowance, a gap is filled if it needs 16 companions, but not if i
     Item { size: 0, companions: [(at + 2) % count] }
   })
 
-  var plan = Plan { ..plan_for(items, 3), gap_allowance: Allowance(-10_000) }
+  call = call_with(items, 0, _ => 3)
+  var plan = Plan { ..plan_for(call), gap_allowance: Allowance(-10_000) }
   plan.keep_required()
   expect plan.selection.has(0) == (companion_count == 16)
 }
@@ -73,19 +73,21 @@ fn chain_of(count: Size) -> List<Item> {
 
 test "with no allowance for searches, an item gets in if it needs 16 companions, but not 17" {
   companion_count = each(16, 17)
-  var plan = Plan { ..plan_for(chain_of(20), 3), search_allowance: Allowance(0) }
-  expect plan.try_to_keep(companion_count, :least, 500) == (companion_count == 16)
+  call = call_with(chain_of(20), 500, _ => 3)
+  var plan = Plan { ..plan_for(call), search_allowance: Allowance(0) }
+  expect plan.try_to_keep(companion_count, :least, call.budget) == (companion_count == 16)
 
   // The context's allowance is its own.
-  expect plan.try_to_keep(companion_count, :whole, 500)
+  expect plan.try_to_keep(companion_count, :whole, call.budget)
 }
 
 test "when the allowance for searches runs out, large groups start again at the first that fits" {
   var items = chain_of(100)
   for at in 0..100 { items[at].priority = at + 1 }
   fitting = each(18..=100)
-  var plan = Plan { ..plan_for(items, 3), search_allowance: Allowance(0) }
-  plan.take_turns(by_importance(items), 10 * fitting + 3)
+  call = call_with(items, 10 * fitting + 3, _ => 3)
+  var plan = Plan { ..plan_for(call), search_allowance: Allowance(0) }
+  plan.take_turns(by_importance(items), call.budget)
   expect plan.selection.history.size == fitting and plan.selection.history[0] == fitting - 1
 }
 
@@ -97,7 +99,7 @@ test "with no allowance for passes, a late item still grows before it has contex
   items[3] = Item { size: 100, least_size: 12, ample_size: each(13, 15), priority: 1 }
   items[4].size = 12
   call = call_with(items, 1 + 995, omitted => 10 * omitted + 5)
-  var plan = Plan { ..Plan(items, call.marker_sizes), pass_allowance: Allowance(0) }
+  var plan = Plan { ..plan_for(call), pass_allowance: Allowance(0) }
   plan.keep_required()
   plan.spend(call.budget)
   expect plan.selection.allowed[3] == items[3].ample_size
@@ -116,7 +118,7 @@ test "whatever shortcuts are taken, nothing is left out that has its companions 
     }
 
     var plan = Plan {
-      ..Plan(call.items, call.marker_sizes),
+      ..plan_for(call),
       item_allowance: Allowance(0),
       gap_allowance: Allowance(rng.between(-1_000, 1_000)),
       search_allowance: Allowance(rng.between(-500, 500)),

@@ -2,6 +2,7 @@
 // A selection here is a Bool for each item, which says whether it's kept.
 
 import trim { Item, Piece, Shortfall, trim }
+import ./helpers/calls { kept_by }
 
 type Small = Int where 0 <= it < 10
 
@@ -21,23 +22,9 @@ fn items_of(entries: [Entry]) -> List<Item> {
   })
 }
 
-// Fails the test unless the pieces run through the list in order, with no two stretches or markers
-// side by side.
-fn selection_of(pieces: [Piece]) -> List<Bool> {
-  var kept = List<Bool>()
-  for i, piece in pieces {
-    (span, is_kept) = match piece {
-      :kept(span) => (span, true)
-      :cut(_) => (piece.span(), true)
-      :omitted(span) => (span, false)
-    }
-
-    expect span.start == kept.size
-    expect kept.last() != is_kept or piece is :cut(_) or pieces[i - 1] is :cut(_)
-    kept.grow_by(span.count(), is_kept)
-  }
-
-  kept
+fn selection_of(items: [Item], pieces: [Piece]) -> List<Bool> {
+  kept = kept_by(items, pieces)
+  List.filled_by(items.size, at => kept.has(at))
 }
 
 fn size_of(kept: [Bool], items: [Item], markers: Markers) -> Int {
@@ -87,8 +74,8 @@ test "at every budget, the result follows the rules or the shortfall is right" (
       continue
     }
 
-    kept = selection_of(pieces)
-    expect budget >= needed and kept.size == items.size
+    kept = selection_of(items, pieces)
+    expect budget >= needed
     expect size_of(kept, items, markers) <= budget
     expect has_required_and_companions(kept, items)
     expect budget < whole or not kept.has(false)
@@ -119,8 +106,8 @@ test "at every budget, only what may be cut is, and then no room is left" (
       continue
     }
 
-    kept = selection_of(pieces)
-    expect budget >= needed and kept.size == items.size
+    kept = selection_of(items, pieces)
+    expect budget >= needed
     expect has_required_and_companions(kept, items)
 
     var size = size_of(kept, items, markers)
@@ -161,7 +148,7 @@ test "the highest priority is kept whenever it fits beside the required items" (
 
   size = size_of(smallest_with([top], items), items, markers)
   for budget in max(size, needed_for(items, markers))..items.sum(item => item.size) {
-    expect selection_of(trim(items, budget, _ => marker))[top]
+    expect selection_of(items, trim(items, budget, _ => marker))[top]
   }
 }
 
@@ -186,7 +173,7 @@ test "with one marker size and no companions, no selection does better" (
       .map(kept => ranked.map(at => kept[at]))
       .max()
 
-    kept = selection_of(trim(items, budget, _ => marker))
+    kept = selection_of(items, trim(items, budget, _ => marker))
     expect best == ranked.map(at => kept[at])
   }
 }
