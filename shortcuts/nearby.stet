@@ -1,7 +1,7 @@
 // Finds the items that are most likely to fit because some others have just been kept: those close
 // to them in the list, and those that name them as companions.
 
-import ./trim { Item, companions_exist }
+import ../trim { Item, companions_exist }
 
 // For each position, the items that name it.
 pub type Nearby { pub readonly named_by: List<List<Size>> }

@@ -1,0 +1,157 @@
+// Keeps one item with its companions, and the short gaps beside them. Every step does that.
+
+part of plan
+
+// Keeps an item and its companions if the total then fits, and says whether the item is kept.
+fn Plan.try_to_keep(edit self, at: Size, sizing: Sizing, budget: Int) -> Bool {
+  require at < @items.size
+  claim @extends(old self)
+  claim if old @selection.total <= budget { @selection.total <= budget }
+  claim if @selection.history.size == old @selection.history.size {
+    @selection.history == old @selection.history
+      and @selection.total == old @selection.total
+      and if sizing is :least { not @could_add(at, budget - @selection.total) }
+  }
+
+  if @selection.has(at) { return true }
+  if not @is_worth_trying(at, sizing, budget) { return false }
+
+  kept_count = @selection.history.size
+  @keep_and_fill(at, sizing)
+  if @selection.total <= budget { return true }
+
+  wasted = @selection.history.size - kept_count
+  @selection.undo_to(kept_count)
+  if wasted > small_group {
+    @item_allowance.spend(wasted)
+    @searches(sizing).spend(wasted)
+    if @item_allowance.is_used_up() { @rule_out(at, sizing, budget) }
+  }
+
+  proof total_follows_from_history(@selection, old @selection)
+  false
+}
+
+// Returns false if an omitted item is too large, or if it would take too long to find out. No
+// shortcut refuses an item that has its companions in, and room for itself.
+fn Plan.is_worth_trying(edit self, at: Size, sizing: Sizing, budget: Int) -> Bool {
+  proved require at < @items.size and not @selection.history.has(at)
+  claim @extends(old self) and identical(@selection, old @selection)
+  claim if sizing is :least and @could_add(at, budget - @selection.total) { result }
+
+  item = @items[at]
+  if item.companions.all(companion => companion == at or @selection.has(companion)) {
+    (change, has_short_side) = @selection.best_change_around(at)
+    if @selection.total + sizing.size_of(item) + change <= budget { return true }
+
+    // It could still fit if a short gap's companions free room somewhere else.
+    if not has_short_side or @item_allowance.is_used_up() { return false }
+  }
+
+  if @oversized.is_known[at] { return false }
+  if @searches(sizing).is_used_up() and @needs_large_group(at) { return false }
+  if not @oversized.has(@items, @selection, at, sizing, budget) { return true }
+  if @oversized.last_count > small_group { @searches(sizing).spend(@oversized.last_count) }
+  false
+}
+
+// Keeps an item and its companions, whatever they cost. It fills the gaps beside them at once,
+// since an item may only fit when a marker beside it is gone.
+fn Plan.keep_and_fill(edit self, at: Size, sizing: Sizing) {
+  require at < @items.size
+  claim @extends(old self) and @selection.history.has(at)
+  claim if (old self).only_lacks(at) { @selection.total <= (old self).total_with(at, sizing) }
+
+  kept_count = @selection.history.size
+  _ = @keep_group([at], sizing, limit: none)
+  @fill_short_gaps(since: kept_count)
+}
+
+// Tries to fill the gaps on both sides of each item that was kept after the first `since`.
+fn Plan.fill_short_gaps(edit self, since: Size) {
+  claim @extends(old self) and @selection.total <= old @selection.total
+
+  var next = since
+  while next < @selection.history.size {
+    decreases @items.size - next
+
+    at = @selection.history[next]
+    if @selection.gap_up_to(at) is some(gap) { @fill_if_no_larger(gap) }
+    if @selection.gap_after(at) is some(gap) { @fill_if_no_larger(gap) }
+    next += 1
+  }
+}
+
+// Keeps a gap's items and their companions in place of its marker, unless the total would grow.
+// While the allowance is used up, it also leaves a gap that needs more than a few companions.
+fn Plan.fill_if_no_larger(edit self, gap: Span) {
+  require gap.end <= @items.size
+  claim @extends(old self) and @selection.total <= old @selection.total
+
+  if @selection.marker_saves_room(gap) { return }
+
+  kept_count = @selection.history.size
+  total = @selection.total
+  positions = List.filled_by(gap.count(), offset => gap.start + offset)
+  limit = Limit {
+    size: total - @selection.item_total,
+    count: if @gap_allowance.is_used_up() { gap.count() + small_group } else { @items.size },
+  }
+
+  is_filled = @keep_group(positions, :whole, limit) and @selection.total <= total
+  if not is_filled {
+    @selection.undo_to(kept_count)
+    proof total_follows_from_history(@selection, old @selection)
+    @gap_allowance.spend(@finder.last_count)
+  }
+
+  @gap_allowance.recover()
+}
+
+// Keeps the wanted items and their companions. If those that are new are over the limit, it keeps
+// none of them and returns false.
+fn Plan.keep_group(edit self, wanted: [Int], sizing: Sizing, limit: Limit?) -> Bool {
+  proved require every at in wanted { 0 <= at < @items.size }
+  claim @extends(old self)
+  claim if limit is none {
+    every at in wanted { @selection.history.has(at) }
+  }
+
+  claim result or @selection.total == old @selection.total
+  claim if old @selection.history.is_empty() {
+    every i, at in @selection.history {
+      wanted.has(at) or is_named_earlier(@items, @selection.history, i)
+    }
+  }
+
+  claim every at in @selection.history {
+    old @selection.history.has(at) or @selection.allowed[at] == sizing.size_of(@items[at])
+  }
+
+  claim if result and wanted.size == 1 and (old self).only_lacks(wanted[0]) {
+    @selection.total == (old self).total_with(wanted[0], sizing)
+  }
+
+  spec is_alone = wanted.size == 1 and @only_lacks(wanted[0])
+  group = @finder.group(@items, @selection, wanted, limit) else return false
+  prove if is_alone { group.size >= 1 and group[0] == wanted[0] }
+  prove if is_alone and group.size > 1 {
+    wanted.has(group[1]) or is_named_earlier(@items, group, 1)
+  }
+
+  // A second item would be a companion of the first, and those are all in.
+  prove if is_alone { group.size == 1 }
+  for i, at in group {
+    invariant @selection.history == old @selection.history + group[..i]
+    invariant if is_alone {
+      @selection.total
+        == if i == 0 { old @selection.total } else { (old self).total_with(wanted[0], sizing) }
+    }
+
+    @selection.keep(at)
+    size = sizing.size_of(@items[at])
+    if size < @items[at].size { @selection.allow(at, size) }
+  }
+
+  true
+}
