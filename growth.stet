@@ -4,12 +4,12 @@ part proofs/growth
 
 import ./selection { Selection }
 import ./sharing { Share, share_out, total_of }
-import ./sizing { Sizing }
+import ./sizing { Goal }
 import ./trim { Item, enough }
 
 // Grows the cut items of every priority, until they have the sizes that `goal` gives them or the
 // budget is used up.
-pub fn grow_all(items: [Item], edit selection: Selection, goal: Sizing, budget: Int) {
+pub fn grow_all(items: [Item], edit selection: Selection, goal: Goal, budget: Int) {
   proved require selection.sizes == items.map(item => item.size) and selection.total <= budget
   claim has_grown(selection, old selection) and selection.total <= budget
   claim if goal is :ample { stays_ample(items, selection, old selection) }
@@ -43,7 +43,7 @@ pub fn grow_all(items: [Item], edit selection: Selection, goal: Sizing, budget: 
 }
 
 // Returns none unless the item is cut to less than the size that `goal` gives it.
-fn share_for(items: [Item], selection: Selection, at: Size, goal: Sizing) -> Share? {
+fn share_for(items: [Item], selection: Selection, at: Size, goal: Goal) -> Share? {
   require at < items.size and at < selection.sizes.size
 
   if not selection.is_cut(at) { return none }
@@ -202,7 +202,7 @@ fn join(earlier: Batch, later: Batch, items: [Item], selection: Selection) -> Ba
   claim is_shared_out(result, items, selection) and result.room == earlier.room + later.room
 
   uncapped =
-    earlier.shares.map(share => Share { ..share, most: Sizing.ample.size_of(items[share.at]) })
+    earlier.shares.map(share => Share { ..share, most: Goal.ample.size_of(items[share.at]) })
   capped = later.shares.map(share => Share {
     ..share,
     allowed: selection.allowed[share.at],

@@ -159,7 +159,7 @@ fn Plan.take_turns(edit self, ranked: [Int], budget: Int) {
     }
 
     if resume_at == i { @search_allowance = Allowance.for_list(@items.size) }
-    _ = @try_to_keep(at, :least, unreserved)
+    _ = @try_to_keep(at, :priority, unreserved)
   }
 
   growth.start_turn(@items, @selection, 0, budget)
@@ -183,7 +183,7 @@ fn Plan.retry_passed_over(edit self, ranked: [Int], budget: Int) {
         every tried in ranked[..i] { not @could_add(tried, budget - @selection.total) }
       }
 
-      _ = @try_to_keep(at, :least, budget)
+      _ = @try_to_keep(at, :priority, budget)
     }
 
     @pass_allowance.spend(@items.size)

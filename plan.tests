@@ -75,10 +75,10 @@ test "with no allowance for searches, an item gets in if it needs 16 companions,
   companion_count = each(16, 17)
   call = call_with(chain_of(20), 500, _ => 3)
   var plan = Plan { ..plan_for(call), search_allowance: Allowance(0) }
-  expect plan.try_to_keep(companion_count, :least, call.budget) == (companion_count == 16)
+  expect plan.try_to_keep(companion_count, :priority, call.budget) == (companion_count == 16)
 
   // The context's allowance is its own.
-  expect plan.try_to_keep(companion_count, :whole, call.budget)
+  expect plan.try_to_keep(companion_count, :context, call.budget)
 }
 
 test "when the allowance for searches runs out, large groups start again at the first that fits" {

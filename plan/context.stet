@@ -24,7 +24,7 @@ fn Plan.widen_context(edit self, chosen: [Int], from_ends: Bool, budget: Int) {
     var growing = List<Edge>()
     for edge in edges {
       at = edge.next
-      if 0 <= at < @items.size and not @is_chosen[at] and @try_to_keep(at, :whole, budget) {
+      if 0 <= at < @items.size and not @is_chosen[at] and @try_to_keep(at, :context, budget) {
         growing.push(Edge { ..edge, next: at + edge.step })
       }
     }

@@ -2,30 +2,36 @@
 
 part of plan
 
+// Why an item is tried, and so the size that it comes in at.
+table Reason | sizing: Sizing {
+  priority   | :least
+  context    | :whole
+}
+
 // Keeps an item and its companions if the total then fits, and says whether the item is kept.
-fn Plan.try_to_keep(edit self, at: Size, sizing: Sizing, budget: Int) -> Bool {
+fn Plan.try_to_keep(edit self, at: Size, reason: Reason, budget: Int) -> Bool {
   require at < @items.size
   claim @extends(old self)
   claim if old @selection.total <= budget { @selection.total <= budget }
   claim if @selection.history.size == old @selection.history.size {
     @selection.history == old @selection.history
       and @selection.total == old @selection.total
-      and if sizing is :least { not @could_add(at, budget - @selection.total) }
+      and if reason is :priority { not @could_add(at, budget - @selection.total) }
   }
 
   if @selection.has(at) { return true }
-  if not @is_worth_trying(at, sizing, budget) { return false }
+  if not @is_worth_trying(at, reason, budget) { return false }
 
   kept_count = @selection.history.size
-  @keep_and_fill(at, sizing)
+  @keep_and_fill(at, reason.sizing)
   if @selection.total <= budget { return true }
 
   wasted = @selection.history.size - kept_count
   @selection.undo_to(kept_count)
   if wasted > small_group {
     @item_allowance.spend(wasted)
-    @searches(sizing).spend(wasted)
-    if @item_allowance.is_used_up() { @rule_out(at, sizing, budget) }
+    @searches(reason).spend(wasted)
+    if @item_allowance.is_used_up() { @rule_out(at, reason, budget) }
   }
 
   proof total_follows_from_history(@selection, old @selection)
@@ -34,24 +40,24 @@ fn Plan.try_to_keep(edit self, at: Size, sizing: Sizing, budget: Int) -> Bool {
 
 // Returns false if an omitted item is too large, or if it would take too long to find out. No
 // shortcut refuses an item that has its companions in, and room for itself.
-fn Plan.is_worth_trying(edit self, at: Size, sizing: Sizing, budget: Int) -> Bool {
+fn Plan.is_worth_trying(edit self, at: Size, reason: Reason, budget: Int) -> Bool {
   proved require at < @items.size and not @selection.history.has(at)
   claim @extends(old self) and identical(@selection, old @selection)
-  claim if sizing is :least and @could_add(at, budget - @selection.total) { result }
+  claim if reason is :priority and @could_add(at, budget - @selection.total) { result }
 
   item = @items[at]
   if item.companions.all(companion => companion == at or @selection.has(companion)) {
     (change, has_short_side) = @selection.best_change_around(at)
-    if @selection.total + sizing.size_of(item) + change <= budget { return true }
+    if @selection.total + reason.sizing.size_of(item) + change <= budget { return true }
 
     // It could still fit if a short gap's companions free room somewhere else.
     if not has_short_side or @item_allowance.is_used_up() { return false }
   }
 
   if @oversized.is_known[at] { return false }
-  if @searches(sizing).is_used_up() and @needs_large_group(at) { return false }
-  if not @oversized.has(@items, @selection, at, sizing, budget) { return true }
-  if @oversized.last_count > small_group { @searches(sizing).spend(@oversized.last_count) }
+  if @searches(reason).is_used_up() and @needs_large_group(at) { return false }
+  if not @oversized.has(@items, @selection, at, reason.sizing, budget) { return true }
+  if @oversized.last_count > small_group { @searches(reason).spend(@oversized.last_count) }
   false
 }
 

@@ -2,8 +2,8 @@
 
 part of plan
 
-fn Plan.searches(self, sizing: Sizing) -> edit Allowance {
-  if sizing is :whole { @context_allowance } else { @search_allowance }
+fn Plan.searches(self, reason: Reason) -> edit Allowance {
+  if reason is :context { @context_allowance } else { @search_allowance }
 }
 
 // Whether an item needs more than a few companions that aren't in yet, counting theirs.
@@ -30,21 +30,25 @@ fn Plan.find_large_fit(edit self, ranked: [Int], budget: Int) -> Size {
   var low = 0, high = large.size
   while low < high {
     middle = min(2 * low, (low + high) / 2)
-    if @would_fit(ranked[large[middle]], :least, budget) { high = middle } else { low = middle + 1 }
+    if @would_fit(ranked[large[middle]], :priority, budget) {
+      high = middle
+    } else {
+      low = middle + 1
+    }
   }
 
   proof total_follows_from_history(@selection, old @selection)
   large.get(low) else ranked.size
 }
 
-fn Plan.would_fit(edit self, at: Size, sizing: Sizing, budget: Int) -> Bool {
+fn Plan.would_fit(edit self, at: Size, reason: Reason, budget: Int) -> Bool {
   require at < @items.size
   claim @extends(old self) and @selection.history == old @selection.history
 
   kept_count = @selection.history.size
-  @keep_and_fill(at, sizing)
+  @keep_and_fill(at, reason.sizing)
   fits = @selection.total <= budget
-  @searches(sizing).spend(@selection.history.size - kept_count)
+  @searches(reason).spend(@selection.history.size - kept_count)
   @selection.undo_to(kept_count)
   fits
 }

@@ -25,7 +25,7 @@ fn Plan.follow_up(edit self, since: Size, with_context: Bool, budget: Int) {
     for at in ranked {
       invariant @selection.history.size >= kept_count
 
-      _ = @try_to_keep(at, :least, Int(budget - growth.reserved))
+      _ = @try_to_keep(at, :priority, Int(budget - growth.reserved))
     }
 
     if with_context and @selection.history.size == kept_count {

@@ -5,16 +5,16 @@ part of plan
 // Gives up on an item that didn't fit, and so on all that need it, until their companions are in.
 // It does the same for the items that are 1, 2, 4 and more links down its chain until one fits, so
 // that a few tries settle a chain.
-fn Plan.rule_out(edit self, at: Size, sizing: Sizing, budget: Int) {
+fn Plan.rule_out(edit self, at: Size, reason: Reason, budget: Int) {
   require at < @items.size
   claim @extends(old self) and @selection.history == old @selection.history
 
-  @oversized.add(at, sizing)
+  @oversized.add(at, reason.sizing)
   group = @finder.group(@items, @selection, [at], limit: none) else panic("there's no limit")
   chain = longest_chain(@items, group)
   var links = 1
-  while links < chain.size and not @would_fit(chain[links], sizing, budget) {
-    @oversized.add(chain[links], sizing)
+  while links < chain.size and not @would_fit(chain[links], reason, budget) {
+    @oversized.add(chain[links], reason.sizing)
     links *= 2
   }
 }
