@@ -4,15 +4,15 @@ import ./selection { Selection }
 import ./trim { Item, companions_exist }
 
 // `is_found` is reused from one search to the next, so that each only pays for what it finds.
-pub type Finder {
-  pub readonly is_found: List<Bool>,
-  // How many items the latest search found, even if it gave up.
-  pub readonly last_count: Size = 0,
-}
+pub type Finder { pub readonly is_found: List<Bool> }
   claim every is_found in @is_found { not is_found }
 
 // The most that a group's sizes may add up to, and the most items that it may have.
 pub data Limit { size: i128, count: Int }
+
+// The items that a search found, which are also what it cost. It isn't complete if it gave up at a
+// limit.
+pub data Group { found: List<Size>, is_complete: Bool }
 
 pub fn Finder.new(count: Size) -> Finder {
   claim result.is_found.size == count
@@ -21,26 +21,28 @@ pub fn Finder.new(count: Size) -> Finder {
 }
 
 // Returns the omitted items among `wanted`, their companions, those items' companions and so on,
-// once each. If there's a limit, it stops and returns none when they're over it.
+// once each. If there's a limit, it gives up when they're over it.
 pub fn Finder.group(
   edit self,
   items: [Item],
   selection: Selection,
   wanted: [Int],
   limit: Limit?,
-) -> List<Size>? {
+) -> Group {
   proved require items.size == @is_found.size and items.size == selection.sizes.size
   proved require companions_exist(items) and every at in wanted { 0 <= at < items.size }
   claim @is_found.size == old @is_found.size
-  claim limit is not none or result is not none
-  claim if result is some(group) {
-    are_new(group, selection)
-      and all_within(wanted, selection.history, group)
-      and every at in group { all_within(items[at].companions, selection.history, group) }
+  claim limit is not none or result.is_complete
+  claim if result.is_complete {
+    are_new(result.found, selection)
+      and all_within(wanted, selection.history, result.found)
+      and every at in result.found {
+        all_within(items[at].companions, selection.history, result.found)
+      }
   }
 
-  claim if result is some(group) {
-    every i in 0..group.size { wanted.has(group[i]) or is_named_earlier(items, group, i) }
+  claim if result.is_complete {
+    every i, at in result.found { wanted.has(at) or is_named_earlier(items, result.found, i) }
   }
 
   var found = List<Size>()
@@ -70,8 +72,8 @@ pub fn Finder.group(
     @is_found[at] = false
   }
 
-  @last_count = found.size
-  if done == found.size { found } else { none }
+  is_complete = done == found.size
+  Group { found, is_complete }
 }
 
 fn add_new(edit is_found: List<Bool>, edit found: List<Size>, selection: Selection, wanted: [Int]) {

@@ -1,8 +1,14 @@
 // Finds out whether an item and its companions are too large for the budget, even without markers.
 //
-// It remembers each item that it finds to be so, since keeping others can't change that. Otherwise
-// a long chain of companions would be walked again for every item in it. It can also be told of
-// an item that's too large with its markers, and then takes all that need it to be too large.
+// It remembers the items that are, or a long chain of companions would be walked again for every
+// item in it. Whatever needs one of those is taken to be too large as well. How long that stays
+// true depends on how it was learned:
+// - An item that's too large at the least sizes stays so, whatever else is kept.
+// - One that's too large whole may fit cut, or once a companion has come in cut. So `forget_whole`
+//   is called after each turn of the context.
+// - One that the refused-items shortcut adds was only too large with its markers, and keeping other
+//   items can shrink those. So `Plan.is_worth_trying` first looks for itself, if an item's
+//   companions are all in.
 
 import ./selection { Selection }
 import ./sizing { Sizing }
@@ -14,10 +20,11 @@ pub type Oversized {
   // Those that are only known to be too large when they and their companions come whole.
   known_whole: List<Size> = [],
   is_seen: List<Bool>,
-  // How many items the latest search saw.
-  pub readonly last_count: Size = 0,
 }
   claim @is_seen.size == @is_known.size and every at in @known_whole { at < @is_known.size }
+
+// `too_large` holds how many items the search saw, which is what it cost.
+pub type Verdict = may_fit | too_large(Size)
 
 // An item on a search's path, how many of its companions are done, and the size that had been seen
 // before it. Whatever has been seen since is something that the item needs.
@@ -48,19 +55,19 @@ pub fn Oversized.forget_whole(edit self) {
 
 // `start` is an omitted item. On later calls, what's kept must stay kept and not shrink, the budget
 // mustn't leave more room, and `sizing` may only go back from `:whole` after `forget_whole`.
-pub fn Oversized.has(
+pub fn Oversized.check(
   edit self,
   items: [Item],
   selection: Selection,
   start: Size,
   sizing: Sizing,
   budget: Int,
-) -> Bool {
+) -> Verdict {
   proved require items.size == @is_known.size and items.size == selection.sizes.size
   proved require companions_exist(items) and start < items.size
   claim @is_known.size == old @is_known.size
 
-  if @is_known[start] { return true }
+  if @is_known[start] { return :too_large(0) }
 
   room = budget - selection.item_total
   var path: List<Visit> = [Visit { at: start, done: 0, size_before: 0 }]
@@ -102,8 +109,7 @@ pub fn Oversized.has(
   }
 
   for at in seen { @is_seen[at] = false }
-  @last_count = seen.size
-  @is_known[start]
+  if @is_known[start] { :too_large(seen.size) } else { :may_fit }
 }
 
 // A visit takes one pass for each companion that isn't done, and one more to finish.

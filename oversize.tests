@@ -35,7 +35,7 @@ test "what it remembers never changes an answer" (
       is_over = kept.keys().sum(at => selection.allowed[at])
           + added.sum(at => sizing.size_of(items[at]))
         > budget
-      expect oversized.has(items, selection, start, sizing, budget) == is_over
+      expect (oversized.check(items, selection, start, sizing, budget) is :too_large(_)) == is_over
       if is_over { continue }
       for at in added {
         selection.keep(at)
@@ -53,5 +53,5 @@ test "an item that it's told of rules out those that need it, unless it's been k
   oversized.add(0, :least)
   is_kept = each(false, true)
   if is_kept { selection.keep(0) }
-  expect oversized.has(items, selection, 2, :whole, 100) == not is_kept
+  expect (oversized.check(items, selection, 2, :whole, 100) is :may_fit) == is_kept
 }

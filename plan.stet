@@ -4,7 +4,7 @@ part plan/context, plan/keeping, proofs/plan
 part shortcuts/large_groups, shortcuts/nearby_first, shortcuts/refused_items
 
 import ./shortcuts/allowance { Allowance, small_group }
-import ./companions { Finder, Limit, is_named_earlier, longest_chain }
+import ./companions { Finder, Group, Limit, is_named_earlier, longest_chain }
 import ./growth { Growth, grow_all, stays_ample }
 import ./leftover { could_add, is_full, lacks_only_itself, past_ample, past_ample_was_grown }
 import ./shortcuts/nearby { Nearby }

@@ -56,8 +56,9 @@ fn Plan.is_worth_trying(edit self, at: Size, reason: Reason, budget: Int) -> Boo
 
   if @oversized.is_known[at] { return false }
   if @searches(reason).is_used_up() and @needs_large_group(at) { return false }
-  if not @oversized.has(@items, @selection, at, reason.sizing, budget) { return true }
-  if @oversized.last_count > small_group { @searches(reason).spend(@oversized.last_count) }
+  :too_large(seen_count) =
+    @oversized.check(@items, @selection, at, reason.sizing, budget) else return true
+  if seen_count > small_group { @searches(reason).spend(seen_count) }
   false
 }
 
@@ -104,26 +105,26 @@ fn Plan.fill_if_no_larger(edit self, gap: Span) {
     count: if @gap_allowance.is_used_up() { gap.count() + small_group } else { @items.size },
   }
 
-  is_filled = @keep_group(positions, :whole, limit) and @selection.total <= total
-  if not is_filled {
+  group = @keep_group(positions, :whole, limit)
+  if not group.is_complete or @selection.total > total {
     @selection.undo_to(kept_count)
     proof total_follows_from_history(@selection, old @selection)
-    @gap_allowance.spend(@finder.last_count)
+    @gap_allowance.spend(group.found.size)
   }
 
   @gap_allowance.recover()
 }
 
-// Keeps the wanted items and their companions. If those that are new are over the limit, it keeps
-// none of them and returns false.
-fn Plan.keep_group(edit self, wanted: [Int], sizing: Sizing, limit: Limit?) -> Bool {
+// Keeps the wanted items and their companions, and returns those that are new. If they're over the
+// limit, it keeps none of them, and the group isn't complete.
+fn Plan.keep_group(edit self, wanted: [Int], sizing: Sizing, limit: Limit?) -> Group {
   proved require every at in wanted { 0 <= at < @items.size }
   claim @extends(old self)
   claim if limit is none {
     every at in wanted { @selection.history.has(at) }
   }
 
-  claim result or @selection.total == old @selection.total
+  claim result.is_complete or @selection.total == old @selection.total
   claim if old @selection.history.is_empty() {
     every i, at in @selection.history {
       wanted.has(at) or is_named_earlier(@items, @selection.history, i)
@@ -134,21 +135,24 @@ fn Plan.keep_group(edit self, wanted: [Int], sizing: Sizing, limit: Limit?) -> B
     old @selection.history.has(at) or @selection.allowed[at] == sizing.size_of(@items[at])
   }
 
-  claim if result and wanted.size == 1 and (old self).only_lacks(wanted[0]) {
+  claim if result.is_complete and wanted.size == 1 and (old self).only_lacks(wanted[0]) {
     @selection.total == (old self).total_with(wanted[0], sizing)
   }
 
   spec is_alone = wanted.size == 1 and @only_lacks(wanted[0])
-  group = @finder.group(@items, @selection, wanted, limit) else return false
-  prove if is_alone { group.size >= 1 and group[0] == wanted[0] }
-  prove if is_alone and group.size > 1 {
-    wanted.has(group[1]) or is_named_earlier(@items, group, 1)
+  group = @finder.group(@items, @selection, wanted, limit)
+  if not group.is_complete { return group }
+
+  found = group.found
+  prove if is_alone { found.size >= 1 and found[0] == wanted[0] }
+  prove if is_alone and found.size > 1 {
+    wanted.has(found[1]) or is_named_earlier(@items, found, 1)
   }
 
   // A second item would be a companion of the first, and those are all in.
-  prove if is_alone { group.size == 1 }
-  for i, at in group {
-    invariant @selection.history == old @selection.history + group[..i]
+  prove if is_alone { found.size == 1 }
+  for i, at in found {
+    invariant @selection.history == old @selection.history + found[..i]
     invariant if is_alone {
       @selection.total
         == if i == 0 { old @selection.total } else { (old self).total_with(wanted[0], sizing) }
@@ -159,5 +163,5 @@ fn Plan.keep_group(edit self, wanted: [Int], sizing: Sizing, limit: Limit?) -> B
     if size < @items[at].size { @selection.allow(at, size) }
   }
 
-  true
+  group
 }

@@ -12,7 +12,7 @@ fn Plan.needs_large_group(edit self, at: Size) -> Bool {
   claim @extends(old self) and identical(@selection, old @selection)
 
   limit = Limit { size: i128.max_value(), count: 1 + small_group }
-  @finder.group(@items, @selection, [at], limit) is none
+  not @finder.group(@items, @selection, [at], limit).is_complete
 }
 
 // Returns the index of an early item that needs a large group and would fit, or `ranked.size` if it

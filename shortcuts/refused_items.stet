@@ -10,8 +10,8 @@ fn Plan.rule_out(edit self, at: Size, reason: Reason, budget: Int) {
   claim @extends(old self) and @selection.history == old @selection.history
 
   @oversized.add(at, reason.sizing)
-  group = @finder.group(@items, @selection, [at], limit: none) else panic("there's no limit")
-  chain = longest_chain(@items, group)
+  group = @finder.group(@items, @selection, [at], limit: none)
+  chain = longest_chain(@items, group.found)
   var links = 1
   while links < chain.size and not @would_fit(chain[links], reason, budget) {
     @oversized.add(chain[links], reason.sizing)
