@@ -1,9 +1,9 @@
 // Decides which items to keep.
 
 part plan/context, plan/keeping, proofs/plan
-part shortcuts/large_groups, shortcuts/nearby_first, shortcuts/refused_items
+part shortcuts/costly_gaps, shortcuts/large_groups, shortcuts/nearby_first, shortcuts/refused_items
 
-import ./shortcuts/allowance { Allowance, small_group }
+import ./shortcuts/allowance { Allowance, Allowances, small_group }
 import ./companions { Finder, Group, Limit, is_named_earlier, longest_chain }
 import ./growth { Growth, grow_all, stays_ample }
 import ./leftover { could_add, is_full, lacks_only_itself, past_ample, past_ample_was_grown }
@@ -24,15 +24,9 @@ pub type Plan {
   pub readonly selection: Selection,
   // The items that are kept for their own sake, and have had context.
   is_chosen: List<Bool>,
-  // For items that turn out not to fit, and for gaps that turn out not to be worth filling.
-  item_allowance: Allowance = Allowance(),
-  gap_allowance: Allowance = Allowance(),
-  // For all the work on large groups that don't fit, which ruling items out may not save. The
-  // context has its own, so that it can still use the room if no item with a priority fits.
-  search_allowance: Allowance,
-  context_allowance: Allowance,
-  // For passes over all the items that were passed over.
-  pass_allowance: Allowance,
+  // The rest is for the shortcuts.
+  allowances: Allowances,
+  restart: Restart = :unplanned,
 }
   claim @selection.sizes == @items.map(item => item.size) and @finder.is_found.size == @items.size
   claim @oversized.is_known.size == @items.size and @is_chosen.size == @items.size
@@ -53,9 +47,7 @@ pub fn Plan.new(items: [Item], take marker_sizes: List<Size>) -> Plan {
     oversized: Oversized(items.size),
     selection,
     is_chosen: List.filled(items.size, false),
-    search_allowance: Allowance.for_list(items.size),
-    context_allowance: Allowance.for_list(items.size),
-    pass_allowance: Allowance.for_list(items.size),
+    allowances: Allowances(items.size),
   }
 }
 
@@ -133,7 +125,7 @@ fn Plan.add_all_that_fits(edit self, budget: Int) {
       break
     }
 
-    if @pass_allowance.is_used_up() { @follow_up(since: kept_count, with_context: true, budget) }
+    if @puts_nearby_first() { @follow_up(since: kept_count, with_context: true, budget) }
     prove count_before < @selection.history.size <= @items.size
   }
 }
@@ -145,20 +137,14 @@ fn Plan.take_turns(edit self, ranked: [Int], budget: Int) {
   claim @outgrows(old self) and @selection.total <= budget
   claim stays_ample(@items, @selection, old @selection)
 
-  var growth = Growth(), resume_at: Int? = none
+  var growth = Growth()
   for i, at in ranked {
     invariant @extends(old self) and growth.is_for(@items, @selection)
 
     if @items[at].is_required { continue }
     growth.start_turn(@items, @selection, @items[at].priority, budget)
     unreserved = Int(budget - growth.reserved)
-
-    // The first time that large groups are given up on, they start again at one that fits.
-    if @search_allowance.is_used_up() and resume_at is none {
-      resume_at = i + @find_large_fit(ranked[i..], unreserved)
-    }
-
-    if resume_at == i { @search_allowance = Allowance.for_list(@items.size) }
+    @restart_large_groups_if_due(ranked[i..], unreserved)
     _ = @try_to_keep(at, :priority, unreserved)
   }
 
@@ -186,8 +172,8 @@ fn Plan.retry_passed_over(edit self, ranked: [Int], budget: Int) {
       _ = @try_to_keep(at, :priority, budget)
     }
 
-    @pass_allowance.spend(@items.size)
+    @count_pass()
     if @selection.history.size == kept_count { break }
-    if @pass_allowance.is_used_up() { @follow_up(since: kept_count, with_context: false, budget) }
+    if @puts_nearby_first() { @follow_up(since: kept_count, with_context: false, budget) }
   }
 }

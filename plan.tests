@@ -46,12 +46,13 @@ test "if no item is smaller than a marker, ruling items out changes nothing" (se
 
   budget = rng.between(marker, marker + items.sum(item => item.size))
   call = call_with(items, budget, _ => marker)
-  hurried = Plan { ..plan_for(call), item_allowance: Allowance(0) }
+  var hurried = plan_for(call)
+  hurried.allowances.refused_items = Allowance(0)
   expect hurried.finish(budget) == plan_for(call).finish(budget)
 }
 
 // Each gap has one item of size 0, which needs the one in the next gap.
-test "with no allowance, a gap is filled if it needs 16 companions, but not if it needs 17" {
+test "with no allowance for gaps, one is filled if it needs 16 companions, but not if it needs 17" {
   companion_count = each(16, 17)
   count = 2 * (companion_count + 1)
   items = List.filled_by(count, at => {
@@ -60,7 +61,8 @@ test "with no allowance, a gap is filled if it needs 16 companions, but not if i
   })
 
   call = call_with(items, 0, _ => 3)
-  var plan = Plan { ..plan_for(call), gap_allowance: Allowance(-10_000) }
+  var plan = plan_for(call)
+  plan.allowances.costly_gaps = Allowance(-10_000)
   plan.keep_required()
   expect plan.selection.has(0) == (companion_count == 16)
 }
@@ -71,22 +73,24 @@ fn chain_of(count: Size) -> List<Item> {
     + [Item { size: 9_999 }]
 }
 
-test "with no allowance for searches, an item gets in if it needs 16 companions, but not 17" {
+test "with no allowance for large groups, an item gets in if it needs 16 companions, but not 17" {
   companion_count = each(16, 17)
   call = call_with(chain_of(20), 500, _ => 3)
-  var plan = Plan { ..plan_for(call), search_allowance: Allowance(0) }
+  var plan = plan_for(call)
+  plan.allowances.large_groups = Allowance(0)
   expect plan.try_to_keep(companion_count, :priority, call.budget) == (companion_count == 16)
 
   // The context's allowance is its own.
   expect plan.try_to_keep(companion_count, :context, call.budget)
 }
 
-test "when the allowance for searches runs out, large groups start again at the first that fits" {
+test "when the allowance for large groups runs out, they start again at the first that fits" {
   var items = chain_of(100)
   for at in 0..100 { items[at].priority = at + 1 }
   fitting = each(18..=100)
   call = call_with(items, 10 * fitting + 3, _ => 3)
-  var plan = Plan { ..plan_for(call), search_allowance: Allowance(0) }
+  var plan = plan_for(call)
+  plan.allowances.large_groups = Allowance(0)
   plan.take_turns(by_importance(items), call.budget)
   expect plan.selection.history.size == fitting and plan.selection.history[0] == fitting - 1
 }
@@ -99,7 +103,8 @@ test "with no allowance for passes, a late item still grows before it has contex
   items[3] = Item { size: 100, least_size: 12, ample_size: each(13, 15), priority: 1 }
   items[4].size = 12
   call = call_with(items, 1 + 995, omitted => 10 * omitted + 5)
-  var plan = Plan { ..plan_for(call), pass_allowance: Allowance(0) }
+  var plan = plan_for(call)
+  plan.allowances.nearby_first = Allowance(0)
   plan.keep_required()
   plan.spend(call.budget)
   expect plan.selection.allowed[3] == items[3].ample_size
@@ -117,13 +122,13 @@ test "whatever shortcuts are taken, nothing is left out that has its companions 
       random_chains(edit rng, count)
     }
 
-    var plan = Plan {
-      ..plan_for(call),
-      item_allowance: Allowance(0),
-      gap_allowance: Allowance(rng.between(-1_000, 1_000)),
-      search_allowance: Allowance(rng.between(-500, 500)),
-      context_allowance: Allowance(rng.between(-500, 500)),
-      pass_allowance: Allowance(rng.between(-500, 500)),
+    var plan = plan_for(call)
+    plan.allowances = Allowances {
+      refused_items: Allowance(0),
+      costly_gaps: Allowance(rng.between(-1_000, 1_000)),
+      large_groups: Allowance(rng.between(-500, 500)),
+      context_large_groups: Allowance(rng.between(-500, 500)),
+      nearby_first: Allowance(rng.between(-500, 500)),
     }
 
     plan.keep_required()

@@ -29,9 +29,8 @@ fn Plan.try_to_keep(edit self, at: Size, reason: Reason, budget: Int) -> Bool {
   wasted = @selection.history.size - kept_count
   @selection.undo_to(kept_count)
   if wasted > small_group {
-    @item_allowance.spend(wasted)
-    @searches(reason).spend(wasted)
-    if @item_allowance.is_used_up() { @rule_out(at, reason, budget) }
+    @count_large_group(reason, wasted)
+    @count_refusal(at, reason, wasted, budget)
   }
 
   proof total_follows_from_history(@selection, old @selection)
@@ -51,14 +50,13 @@ fn Plan.is_worth_trying(edit self, at: Size, reason: Reason, budget: Int) -> Boo
     if @selection.total + reason.sizing.size_of(item) + change <= budget { return true }
 
     // It could still fit if a short gap's companions free room somewhere else.
-    if not has_short_side or @item_allowance.is_used_up() { return false }
+    if not has_short_side or @gives_up_on_refused_items() { return false }
   }
 
-  if @oversized.is_known[at] { return false }
-  if @searches(reason).is_used_up() and @needs_large_group(at) { return false }
+  if @oversized.is_known[at] or @skips_as_large_group(at, reason) { return false }
   :too_large(seen_count) =
     @oversized.check(@items, @selection, at, reason.sizing, budget) else return true
-  if seen_count > small_group { @searches(reason).spend(seen_count) }
+  if seen_count > small_group { @count_large_group(reason, seen_count) }
   false
 }
 
@@ -90,7 +88,6 @@ fn Plan.fill_short_gaps(edit self, since: Size) {
 }
 
 // Keeps a gap's items and their companions in place of its marker, unless the total would grow.
-// While the allowance is used up, it also leaves a gap that needs more than a few companions.
 fn Plan.fill_if_no_larger(edit self, gap: Span) {
   require gap.end <= @items.size
   claim @extends(old self) and @selection.total <= old @selection.total
@@ -100,19 +97,15 @@ fn Plan.fill_if_no_larger(edit self, gap: Span) {
   kept_count = @selection.history.size
   total = @selection.total
   positions = List.filled_by(gap.count(), offset => gap.start + offset)
-  limit = Limit {
-    size: total - @selection.item_total,
-    count: if @gap_allowance.is_used_up() { gap.count() + small_group } else { @items.size },
-  }
-
+  limit = Limit { size: total - @selection.item_total, count: @most_to_fill(gap) }
   group = @keep_group(positions, :whole, limit)
-  if not group.is_complete or @selection.total > total {
+  is_filled = group.is_complete and @selection.total <= total
+  if not is_filled {
     @selection.undo_to(kept_count)
     proof total_follows_from_history(@selection, old @selection)
-    @gap_allowance.spend(group.found.size)
   }
 
-  @gap_allowance.recover()
+  @count_gap(wasted: if is_filled { 0 } else { group.found.size })
 }
 
 // Keeps the wanted items and their companions, and returns those that are new. If they're over the

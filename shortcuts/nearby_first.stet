@@ -1,6 +1,11 @@
-// Gives extra turns to the items near those that were just kept.
+// The "Nearby first" shortcut. Once its allowance is used up, the items near those that were just
+// kept get extra turns, ahead of the next pass over the list.
 
 part of plan
+
+fn Plan.count_pass(edit self) { @allowances.nearby_first.spend(@items.size) }
+
+fn Plan.puts_nearby_first(self) -> Bool { @allowances.nearby_first.is_used_up() }
 
 // Gives more turns to just the items near those that were kept after the first `since`, and so on
 // from those that it adds. When each item only makes way for the next, that saves a pass for each.
