@@ -119,8 +119,19 @@ pub fn Growth.start_turn(
   if priority != @turn { @reserve(items, selection, above: priority, budget) }
 }
 
+// Reserves room for all the cut items, including those of priority 0.
+pub fn Growth.reserve_for_all(edit self, items: [Item], selection: Selection, budget: Int) {
+  proved require selection.sizes == items.map(item => item.size) and @is_for(items, selection)
+  proved require selection.total + @reserved <= budget
+  claim @is_for(items, selection) and selection.total + @reserved <= budget
+
+  @reserve(items, selection, above: below_every_priority, budget)
+}
+
+const below_every_priority = -1
+
 // Reserves room for the cut items with a priority above this one, which is no higher than before.
-pub fn Growth.reserve(edit self, items: [Item], selection: Selection, above: Int, budget: Int) {
+fn Growth.reserve(edit self, items: [Item], selection: Selection, above: Int, budget: Int) {
   proved require selection.sizes == items.map(item => item.size) and @is_for(items, selection)
   proved require selection.total + @reserved <= budget
   claim @is_for(items, selection) and selection.total + @reserved <= budget

@@ -119,13 +119,13 @@ fn Plan.add_all_that_fits(edit self, budget: Int) {
     // marker.
     kept_count = @selection.history.size
     if kept_count == 0 { from_ends = true }
-    @widen_context(ranked.filter(at => @selection.has(at)), from_ends, budget)
+    @widen_context(ranked, from_ends, budget)
     if @selection.history.size == kept_count {
       proof total_follows_from_history(@selection, grown)
       break
     }
 
-    if @puts_nearby_first() { @follow_up(since: kept_count, with_context: true, budget) }
+    if @puts_nearby_first() { @repeat_nearby(since: kept_count, budget) }
     prove count_before < @selection.history.size <= @items.size
   }
 }
@@ -163,17 +163,9 @@ fn Plan.retry_passed_over(edit self, ranked: [Int], budget: Int) {
     decreases @items.size - @selection.history.size
 
     kept_count = @selection.history.size
-    for i, at in ranked {
-      invariant @selection.history.size >= kept_count
-      invariant if @selection.history.size == kept_count {
-        every tried in ranked[..i] { not @could_add(tried, budget - @selection.total) }
-      }
-
-      _ = @try_to_keep(at, :priority, budget)
-    }
-
+    @try_each(ranked, budget)
     @count_pass()
     if @selection.history.size == kept_count { break }
-    if @puts_nearby_first() { @follow_up(since: kept_count, with_context: false, budget) }
+    if @puts_nearby_first() { @retry_nearby(since: kept_count, budget) }
   }
 }

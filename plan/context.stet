@@ -5,14 +5,15 @@ part of plan
 // One side of an item's context. It grows by taking the item at `next`, and then moves by `step`.
 type Edge { next: Int, step: Int } where step == 1 or step == -1
 
-// Widens the context around the chosen items in rounds, by one item on each side per round. A side
-// stops at the first item that doesn't fit, so that context has no holes.
-fn Plan.widen_context(edit self, chosen: [Int], from_ends: Bool, budget: Int) {
-  proved require every at in chosen { 0 <= at < @items.size }
+// Widens the context around the ranked items that are in, by one item on each side per round. A
+// side stops at the first item that doesn't fit, so that context has no holes.
+fn Plan.widen_context(edit self, ranked: [Int], from_ends: Bool, budget: Int) {
+  proved require every at in ranked { 0 <= at < @items.size }
   claim @extends(old self)
   claim if old @selection.total <= budget { @selection.total <= budget }
 
   // A side also stops at another chosen item, whose own context goes on from there.
+  chosen = ranked.filter(at => @selection.has(at))
   for at in chosen { @is_chosen[at] = true }
   var edges = first_edges(chosen, from_ends, @items.size)
   spec var rounds = 0

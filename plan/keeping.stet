@@ -8,6 +8,23 @@ table Reason | sizing: Sizing {
   context    | :whole
 }
 
+// Gives each of these items a turn, in order.
+fn Plan.try_each(edit self, ranked: [Int], budget: Int) {
+  proved require @selection.total <= budget and every at in ranked { 0 <= at < @items.size }
+  claim @extends(old self) and @selection.total <= budget
+  claim if @selection.history.size == old @selection.history.size {
+    every at in ranked { not @could_add(at, budget - @selection.total) }
+  }
+
+  for i, at in ranked {
+    invariant if @selection.history.size == old @selection.history.size {
+      every tried in ranked[..i] { not @could_add(tried, budget - @selection.total) }
+    }
+
+    _ = @try_to_keep(at, :priority, budget)
+  }
+}
+
 // Keeps an item and its companions if the total then fits, and says whether the item is kept.
 fn Plan.try_to_keep(edit self, at: Size, reason: Reason, budget: Int) -> Bool {
   require at < @items.size
