@@ -1,4 +1,7 @@
-// Decides which items to keep.
+// Decides which items to keep, by the six steps of README.md's "How it chooses".
+//
+// The steps are in this file, and plan/ has the context and the keeping of one item. What only
+// happens on long lists is in shortcuts/, where allowance.stet says what turns each shortcut on.
 
 part plan/context, plan/keeping, proofs/plan
 part shortcuts/costly_gaps, shortcuts/large_groups, shortcuts/nearby_first, shortcuts/refused_items
@@ -9,7 +12,7 @@ import ./growth { Growth, grow_all, stays_ample }
 import ./leftover { could_add, is_full, lacks_only_itself, past_ample, past_ample_was_grown }
 import ./shortcuts/nearby { Nearby }
 import ./oversize { Oversized }
-import ./ranking { by_importance, is_wanted, positions_where, rank }
+import ./ranking { by_importance, has_every_priority, is_wanted, positions_where, rank }
 import ./required { just_what_must_stay, required_size, smallest, staying }
 import ./selection {
   Selection, marker_change, total_follows_from_history, total_follows_sizes, total_is_size_of,
@@ -51,7 +54,7 @@ pub fn Plan.new(items: [Item], take marker_sizes: List<Size>) -> Plan {
   }
 }
 
-// Keeps the required items and their companions at their least sizes, whatever they cost.
+// Step 1 keeps the required items and their companions at their least sizes, whatever they cost.
 pub fn Plan.keep_required(edit self) {
   proved require @selection.history.is_empty()
   claim @extends(old self)
@@ -66,7 +69,7 @@ pub fn Plan.keep_required(edit self) {
   @fill_short_gaps(since: 0)
 }
 
-// Spends what the required items have left of the budget.
+// Steps 2 to 6 spend what the required items have left of the budget.
 pub fn Plan.spend(edit self, budget: Int) {
   proved require @selection.total <= budget
   proved require every at, item in @items {
@@ -79,59 +82,19 @@ pub fn Plan.spend(edit self, budget: Int) {
   claim stays_ample(@items, @selection, old @selection)
     or every at, item in @items { @selection.allowed[at] >= enough(item) }
 
-  @add_all_that_fits(budget)
+  ranked = by_importance(@items)
+  @take_turns(ranked, budget)         // Step 2.
+  @add_all_that_fits(ranked, budget)  // Steps 3 to 5.
   spec ample = @selection
 
-  // Everything else has had its turn, and nothing stays cut while room is left.
+  // Step 6. Everything else has had its turn, and nothing stays cut while room is left.
   grow_all(@items, edit @selection, :whole, budget)
   proof total_follows_sizes(ample, @selection)
   proof past_ample_was_grown(@items, ample.allowed, @selection.allowed, @items.size)
 }
 
-// Adds the items that have a priority, and then the context. No item takes room from them by
-// growing past its ample size.
-fn Plan.add_all_that_fits(edit self, budget: Int) {
-  proved require @selection.total <= budget
-  claim @outgrows(old self) and @selection.total <= budget
-  claim stays_ample(@items, @selection, old @selection)
-  claim @selection.total == budget
-    or every at, item in @items { @selection.allowed[at] >= enough(item) }
-  claim @is_full(budget - @selection.total)
-
-  ranked = by_importance(@items)
-  @take_turns(ranked, budget)
-
-  // Context can free room, by shrinking a marker, so all that was refused then gets another turn.
-  var from_ends = false
-  loop {
-    decreases @items.size - @selection.history.size
-
-    spec count_before = @selection.history.size
-    @retry_passed_over(ranked, budget)
-    spec retried = @selection
-    grow_all(@items, edit @selection, :ample, budget)
-    spec grown = @selection
-    proof total_follows_sizes(retried, grown)
-    prove retried.allowed.sum() <= grown.allowed.sum()
-    prove @is_full(budget - @selection.total)
-
-    // With no item to widen around, the list's two ends are more use to a reader than a lone
-    // marker.
-    kept_count = @selection.history.size
-    if kept_count == 0 { from_ends = true }
-    @widen_context(ranked, from_ends, budget)
-    if @selection.history.size == kept_count {
-      proof total_follows_from_history(@selection, grown)
-      break
-    }
-
-    if @puts_nearby_first() { @repeat_nearby(since: kept_count, budget) }
-    prove count_before < @selection.history.size <= @items.size
-  }
-}
-
-// Tries each of the ranked items once. After each priority, the cut items of that one or higher
-// grow.
+// Step 2 tries each of the ranked items once. After each priority, the cut items of that one or
+// higher grow.
 fn Plan.take_turns(edit self, ranked: [Int], budget: Int) {
   proved require @selection.total <= budget and every at in ranked { 0 <= at < @items.size }
   claim @outgrows(old self) and @selection.total <= budget
@@ -150,6 +113,55 @@ fn Plan.take_turns(edit self, ranked: [Int], budget: Int) {
 
   growth.start_turn(@items, @selection, 0, budget)
   growth.finish(@items, edit @selection)
+}
+
+// Step 5 repeats steps 3 and 4 until they add no item, since context can free room by shrinking a
+// marker. No item takes room from them by growing past its ample size.
+fn Plan.add_all_that_fits(edit self, ranked: [Int], budget: Int) {
+  proved require @selection.total <= budget and has_every_priority(@items, ranked)
+  claim @outgrows(old self) and @selection.total <= budget
+  claim stays_ample(@items, @selection, old @selection)
+  claim @selection.total == budget
+    or every at, item in @items { @selection.allowed[at] >= enough(item) }
+  claim @is_full(budget - @selection.total)
+
+  var from_ends = false
+  loop {
+    decreases @items.size - @selection.history.size
+
+    spec count_before = @selection.history.size
+    @retry_and_grow(ranked, budget)  // Step 3.
+    spec grown = @selection
+
+    // With no item to widen around, the list's two ends are more use to a reader than a lone
+    // marker.
+    kept_count = @selection.history.size
+    if kept_count == 0 { from_ends = true }
+    @widen_context(ranked, from_ends, budget)  // Step 4.
+    if @selection.history.size == kept_count {
+      proof total_follows_from_history(@selection, grown)
+      break
+    }
+
+    if @puts_nearby_first() { @repeat_nearby(since: kept_count, budget) }
+    prove count_before < @selection.history.size <= @items.size
+  }
+}
+
+// Step 3 keeps the items that were passed over if they now fit, and then grows all the cut items.
+fn Plan.retry_and_grow(edit self, ranked: [Int], budget: Int) {
+  proved require @selection.total <= budget and has_every_priority(@items, ranked)
+  claim @outgrows(old self) and @selection.total <= budget
+  claim stays_ample(@items, @selection, old @selection)
+  claim @selection.total == budget
+    or every at, item in @items { @selection.allowed[at] >= enough(item) }
+  claim @is_full(budget - @selection.total)
+
+  @retry_passed_over(ranked, budget)
+  spec retried = @selection
+  grow_all(@items, edit @selection, :ample, budget)
+  proof total_follows_sizes(retried, @selection)
+  prove retried.allowed.sum() <= @selection.allowed.sum()
 }
 
 // Keeping an item can shrink a marker, so one that was passed over may fit on a later pass.

@@ -40,3 +40,10 @@ spec fn goes_before(items: [Item], a: Int, b: Int) -> Bool {
   if items[a].priority != items[b].priority { return items[a].priority > items[b].priority }
   a < b
 }
+
+// Whether these are positions in the list, and include each item that has a priority.
+pub spec fn has_every_priority(items: [Item], ranked: [Int]) -> Bool {
+  (every at in ranked { 0 <= at < items.size }) and every at, item in items {
+    if item.priority > 0 { ranked.has(at) }
+  }
+}
