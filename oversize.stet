@@ -10,6 +10,8 @@
 //   items can shrink those. So `Plan.is_worth_trying` first looks for itself, if an item's
 //   companions are all in.
 
+part proofs/oversize
+
 import ./selection { Selection }
 import ./sizing { Sizing }
 import ./trim { Item, companions_exist }
@@ -110,12 +112,4 @@ pub fn Oversized.check(
 
   for at in seen { @is_seen[at] = false }
   if @is_known[start] { :too_large(seen.size) } else { :may_fit }
-}
-
-// A visit takes one pass for each companion that isn't done, and one more to finish.
-spec fn work_left(visit: Visit, items: [Item]) -> Int {
-  claim result >= 1
-
-  item = items.get(visit.at) else return 1
-  max(item.companions.size - visit.done, 0) + 1
 }

@@ -9,11 +9,11 @@ part shortcuts/costly_gaps, shortcuts/large_groups, shortcuts/nearby_first, shor
 import ./shortcuts/allowance { Allowance, Allowances, small_group }
 import ./companions { Finder, Group, Limit, is_named_earlier, longest_chain }
 import ./growth { Growth, grow_all, stays_ample }
-import ./leftover { could_add, is_full, lacks_only_itself, past_ample, past_ample_was_grown }
+import ./proofs/leftover { could_add, is_full, lacks_only_itself, past_ample, past_ample_was_grown }
 import ./shortcuts/nearby { Nearby }
 import ./oversize { Oversized }
 import ./ranking { by_importance, has_every_priority, is_wanted, positions_where, rank }
-import ./required { just_what_must_stay, required_size, smallest, staying }
+import ./proofs/required { just_what_must_stay, required_size, smallest, staying }
 import ./selection {
   Selection, marker_change, total_follows_from_history, total_follows_sizes, total_is_size_of,
 }

@@ -4,6 +4,8 @@
 // allowed size, then the earliest position. Think of water that rises through them: at a given
 // level, each item is that size if it can be, and a higher priority lies a whole step deeper.
 
+part proofs/sharing
+
 // The cut item at position `at`, which may grow from `allowed` to `most`.
 pub data Share { at: Size, priority: Size, allowed: Size, most: Size } where allowed <= most
 
@@ -81,14 +83,4 @@ fn units_for(shares: [Share], level: Level) -> i128 {
 
 fn Share.size_at(self, level: Level) -> Size {
   Size(min(max(level + step * @priority, @allowed), @most))
-}
-
-spec fn needed_for(shares: [Share], level: Level) -> Int {
-  shares.sum(share => share.size_at(level) - share.allowed)
-}
-
-pub spec fn total_of(shares: [Share]) -> Int { shares.sum(share => share.allowed) }
-
-pub spec fn Share.grew_from(self, earlier: Share) -> Bool {
-  @at == earlier.at and @most == earlier.most and @allowed >= earlier.allowed
 }

@@ -6,9 +6,9 @@ pub module
 must not panic
 must terminate
 
-import ./leftover { full_in_pieces, omits_none_that_fit, pieces_past_ample, spare_room }
+import ./proofs/leftover { full_in_pieces, omits_none_that_fit, pieces_past_ample, spare_room }
 import ./plan { Plan }
-import ./required { required_size }
+import ./proofs/required { required_size }
 import ./selection { piece_size }
 
 // Describes one entry of the caller's list.

@@ -1,6 +1,34 @@
-// Terms and lemmas for how much room some shares would add to a selection.
+// Terms for the claims about growing, and lemmas for how much room some shares would add.
 
 part of growth
+
+// Whether a selection has the same items as an earlier one, with none of them smaller.
+pub spec fn has_grown(selection: Selection, earlier: Selection) -> Bool {
+  selection.sizes == earlier.sizes
+    and selection.marker_sizes == earlier.marker_sizes
+    and selection.history == earlier.history
+    and every at in 0..earlier.sizes.size { selection.allowed[at] >= earlier.allowed[at] }
+}
+
+// Whether each item takes what it did in an earlier selection, or no more than its ample size.
+pub spec fn stays_ample(items: [Item], selection: Selection, earlier: Selection) -> Bool {
+  selection.sizes.size == items.size
+    and earlier.sizes.size == items.size
+    and every at, item in items {
+      selection.allowed[at] == earlier.allowed[at] or selection.allowed[at] <= enough(item)
+    }
+}
+
+// Whether all the items that it has looked at are still as they were in the selection.
+pub spec fn Growth.is_for(self, items: [Item], selection: Selection) -> Bool {
+  @seen_count <= selection.history.size
+    and (every share in @waiting.items() {
+      is_fresh(share, selection) and stops_at_ample(share, items)
+    })
+    and every batch in @batches {
+      every share in batch.shares { is_fresh(share, selection) and stops_at_ample(share, items) }
+    }
+}
 
 // Whether a share is for a kept item, and would neither shrink it nor take it past its size.
 spec fn is_valid(share: Share, selection: Selection) -> Bool {

@@ -1,6 +1,113 @@
-// Lemmas about how keeping an item changes a selection's cost.
+// Terms for a selection's claims, and lemmas about how keeping an item changes its cost.
 
 part of selection
+
+pub spec fn piece_size(piece: Piece, sizes: [Size], marker_sizes: [Size]) -> Int {
+  match piece {
+    :kept(span) => if span.end <= sizes.size { sizes[span.start..span.end].sum() } else { 0 }
+    :cut(cut) => cut.size
+    :omitted(span) => marker_sizes.get(span.end - span.start) else 0
+  }
+}
+
+// The size of a result that keeps these items, with a marker in each gap.
+pub spec fn size_of(is_kept: [Bool], sizes: [Size], marker_sizes: [Size]) -> Int {
+  cost_before(is_kept + [true], sizes, marker_sizes, is_kept.size + 1)
+}
+
+// Whether `start..end` is a whole gap, in a list of `count` items.
+pub spec fn is_gap(kept: [Size], count: Int, start: Int, end: Int) -> Bool {
+  0 <= start < end <= count
+    and (start == 0 or is_in(kept, start - 1))
+    and (end == count or is_in(kept, end))
+    and every at in start..end { not is_in(kept, at) }
+}
+
+// How much keeping an omitted item would change what the markers take.
+pub spec fn marker_change(kept: [Size], marker_sizes: [Size], at: Int) -> Int {
+  start = gap_start(kept, at)
+  end = gap_end(kept, marker_sizes.size - 1, at)
+  (marker_sizes.get(at - start) else 0)
+    + (marker_sizes.get(end - at - 1) else 0)
+    - (marker_sizes.get(end - start) else 0)
+}
+
+spec fn is_in(kept: [Size], at: Int) -> Bool { 0 <= at <= 1 << 56 and kept.has(at) }
+
+spec fn gap_start(kept: [Size], at: Int) -> Int {
+  if at <= 0 or is_in(kept, at - 1) { at } else { gap_start(kept, at - 1) }
+}
+
+spec fn gap_end(kept: [Size], count: Int, at: Int) -> Int {
+  decreases count - at
+
+  if at >= count or is_in(kept, at) { at } else { gap_end(kept, count, at + 1) }
+}
+
+// The terms below take a Bool for each position, and one past the list, that says whether it's one
+// of `gap_ends`.
+
+// How many omitted items come just before a position.
+spec fn omitted_before(ends: [Bool], at: Int) -> Int {
+  claim result >= 0
+  claim if 0 <= at <= ends.size {
+    result <= at
+      and (every before in at - result..at { not ends[before] })
+      and (result == at or ends[at - result - 1])
+  }
+
+  if 0 < at <= ends.size and not ends[at - 1] { omitted_before(ends, at - 1) + 1 } else { 0 }
+}
+
+// A kept item pays for itself and for the marker before it, and the list's end for the last marker.
+spec fn charge(ends: [Bool], sizes: [Size], marker_sizes: [Size], at: Int) -> Int {
+  if not (ends.get(at) else false) { return 0 }
+  (sizes.get(at) else 0) + (marker_sizes.get(omitted_before(ends, at)) else 0)
+}
+
+spec fn cost_before(ends: [Bool], sizes: [Size], marker_sizes: [Size], end: Int) -> Int {
+  claim 0 <= result <= max(end, 0) * (1 << 57)
+
+  if end <= 0 { return 0 }
+  cost_before(ends, sizes, marker_sizes, end - 1) + charge(ends, sizes, marker_sizes, end - 1)
+}
+
+pub proof fn change_in_gap(kept: [Size], marker_sizes: [Size], start: Int, at: Int, end: Int) {
+  require is_gap(kept, marker_sizes.size - 1, start, end) and start <= at < end
+  claim marker_change(kept, marker_sizes, at)
+    == marker_sizes[at - start] + marker_sizes[end - at - 1] - marker_sizes[end - start]
+
+  end_is_found(kept, marker_sizes.size - 1, start, at, end)
+}
+
+// Growing changes the total by as much as it changes the sizes.
+pub proof fn total_follows_sizes(a: Selection, b: Selection) {
+  require a.sizes == b.sizes and a.marker_sizes == b.marker_sizes and a.history == b.history
+  claim b.total - a.total == b.allowed.sum() - a.allowed.sum()
+
+  prove a.gap_ends.has == b.gap_ends.has
+
+  kept_sizes_differ(a.gap_ends.has, a.allowed, b.allowed, a.marker_sizes, a.sizes.size)
+}
+
+// So undoing what was kept brings back the earlier total.
+pub proof fn total_follows_from_history(a: Selection, b: Selection) {
+  require a.sizes == b.sizes and a.marker_sizes == b.marker_sizes and a.history == b.history
+  require every at in a.history { a.allowed[at] == b.allowed[at] }
+  claim a.total == b.total and a.allowed == b.allowed
+
+  prove a.allowed == b.allowed
+}
+
+// The sizes of omitted items make no difference to the total.
+pub proof fn total_is_size_of(selection: Selection, is_kept: [Bool], sizes: [Size]) {
+  require is_kept.size == selection.sizes.size and sizes.size == is_kept.size
+  require every at in 0..is_kept.size { is_kept[at] == selection.history.has(at) }
+  require every at in selection.history { sizes[at] == selection.allowed[at] }
+  claim selection.total == size_of(is_kept, sizes, selection.marker_sizes)
+
+  prove selection.gap_ends.has == is_kept + [true]
+}
 
 proof fn nothing_kept(ends: [Bool], sizes: [Size], marker_sizes: [Size]) {
   require ends.size == sizes.size + 1 and marker_sizes.size == ends.size

@@ -1,9 +1,9 @@
-// Says which items have to stay, and how much room they take. It's only used by the proofs.
+// Says which items have to stay, and how much room they take.
 
-import ./companions { is_named_earlier }
-import ./plan { has_companions }
-import ./selection { size_of }
-import ./trim { Item }
+import ../companions { is_named_earlier }
+import ../plan { has_companions }
+import ../selection { size_of }
+import ../trim { Item }
 
 // The size of the result that keeps just the required items, their companions, and theirs, at their
 // least sizes. No chain of companions has to be longer than the list. `marker_sizes` is indexed by

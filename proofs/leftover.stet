@@ -1,8 +1,8 @@
-// Says whether a result has room for an item that it omits. It's only used by the proofs.
+// Says whether a result has room for an item that it omits.
 
 import ./required { smallest }
-import ./selection { change_in_gap, is_gap, marker_change, piece_size }
-import ./trim { Item, Piece, companions_exist, covers_in_order, enough, shows }
+import ../selection { change_in_gap, is_gap, marker_change, piece_size }
+import ../trim { Item, Piece, companions_exist, covers_in_order, enough, shows }
 
 // Whether an omitted item has its companions in, and would fit in this much room at its least size.
 pub spec fn could_add(items: [Item], kept: [Size], markers: [Size], at: Int, room: Int) -> Bool {
