@@ -2,10 +2,11 @@
 
 part proofs/growth
 
+import ./proofs/sizes { ample_size_of }
 import ./selection { Selection }
 import ./sharing { Share, share_out, total_of }
 import ./sizing { Goal }
-import ./trim { Item, enough }
+import ./trim { Item }
 
 // Grows the cut items of every priority, until they have the sizes that `goal` gives them or the
 // budget is used up.

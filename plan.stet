@@ -6,19 +6,20 @@
 part plan/context, plan/keeping, proofs/plan
 part shortcuts/costly_gaps, shortcuts/large_groups, shortcuts/nearby_first, shortcuts/refused_items
 
-import ./shortcuts/allowance { Allowance, Allowances, small_group }
 import ./companions { Finder, Group, Limit, is_named_earlier, longest_chain }
 import ./growth { Growth, grow_all, stays_ample }
-import ./proofs/leftover { could_add, is_full, lacks_only_itself, past_ample, past_ample_was_grown }
-import ./shortcuts/nearby { Nearby }
 import ./oversize { Oversized }
+import ./proofs/leftover { could_add, is_full, lacks_only_itself, past_ample, past_ample_was_grown }
+import ./proofs/required { just_what_must_stay, required_size, staying }
+import ./proofs/sizes { ample_size_of, least_size_of }
 import ./ranking { by_importance, has_every_priority, is_wanted, positions_where, rank }
-import ./proofs/required { just_what_must_stay, required_size, smallest, staying }
 import ./selection {
-  Selection, marker_change, total_follows_from_history, total_follows_sizes, total_is_size_of,
+  Selection, marker_change, total_follows_from_history, total_follows_sizes, total_is_result_size,
 }
+import ./shortcuts/allowance { Allowance, Allowances, small_group }
+import ./shortcuts/nearby { Nearby }
 import ./sizing { Sizing }
-import ./trim { Item, Span, companions_exist, enough }
+import ./trim { Item, Span, companions_exist }
 
 pub type Plan {
   pub readonly items: [Item],
@@ -35,7 +36,7 @@ pub type Plan {
   claim @oversized.is_known.size == @items.size and @is_chosen.size == @items.size
   claim companions_exist(@items)
   claim has_companions(@items, @selection.history)
-  claim every at, item in @items { @selection.allowed[at] >= smallest(item) }
+  claim every at, item in @items { @selection.allowed[at] >= least_size_of(item) }
 
 pub fn Plan.new(items: [Item], take marker_sizes: List<Size>) -> Plan {
   proved require companions_exist(items)
@@ -65,7 +66,7 @@ pub fn Plan.keep_required(edit self) {
 
   _ = @keep_group(positions_where(@items, item => item.is_required), :least, limit: none)
   proof just_what_must_stay(@items, @selection.history)
-  proof total_is_size_of(@selection, staying(@items), @items.map(item => smallest(item)))
+  proof total_is_result_size(@selection, staying(@items), @items.map(item => least_size_of(item)))
   @fill_short_gaps(since: 0)
 }
 
@@ -73,14 +74,14 @@ pub fn Plan.keep_required(edit self) {
 pub fn Plan.spend(edit self, budget: Int) {
   proved require @selection.total <= budget
   proved require every at, item in @items {
-    if @selection.is_cut(at) { @selection.allowed[at] <= enough(item) }
+    if @selection.is_cut(at) { @selection.allowed[at] <= ample_size_of(item) }
   }
 
   claim @is_full(budget - @selection.total + past_ample(@items, @selection.allowed, @items.size))
   claim @outgrows(old self) and @selection.total <= budget
   claim @selection.total == budget or every at in 0..@items.size { not @selection.is_cut(at) }
   claim stays_ample(@items, @selection, old @selection)
-    or every at, item in @items { @selection.allowed[at] >= enough(item) }
+    or every at, item in @items { @selection.allowed[at] >= ample_size_of(item) }
 
   ranked = by_importance(@items)
   @take_turns(ranked, budget)         // Step 2.
@@ -122,7 +123,7 @@ fn Plan.add_all_that_fits(edit self, ranked: [Int], budget: Int) {
   claim @outgrows(old self) and @selection.total <= budget
   claim stays_ample(@items, @selection, old @selection)
   claim @selection.total == budget
-    or every at, item in @items { @selection.allowed[at] >= enough(item) }
+    or every at, item in @items { @selection.allowed[at] >= ample_size_of(item) }
   claim @is_full(budget - @selection.total)
 
   var from_ends = false
@@ -154,7 +155,7 @@ fn Plan.retry_and_grow(edit self, ranked: [Int], budget: Int) {
   claim @outgrows(old self) and @selection.total <= budget
   claim stays_ample(@items, @selection, old @selection)
   claim @selection.total == budget
-    or every at, item in @items { @selection.allowed[at] >= enough(item) }
+    or every at, item in @items { @selection.allowed[at] >= ample_size_of(item) }
   claim @is_full(budget - @selection.total)
 
   @retry_passed_over(ranked, budget)

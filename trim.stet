@@ -6,9 +6,10 @@ pub module
 must not panic
 must terminate
 
-import ./proofs/leftover { full_in_pieces, omits_none_that_fit, pieces_past_ample, spare_room }
 import ./plan { Plan }
+import ./proofs/leftover { full_in_pieces, omits_none_that_fit, pieces_past_ample, spare_room }
 import ./proofs/required { required_size }
+import ./proofs/sizes { ample_size_of }
 import ./selection { piece_size }
 
 // Describes one entry of the caller's list.
@@ -97,10 +98,10 @@ pub fn trim(items: [Item], budget: Int, marker_size: fn(Size) -> Size) -> List<P
   // No item is cut to more than its ample size while another is cut to less than its own.
   claim if succeeds {
     (every piece in result {
-      if piece is :cut(cut) { cut.size <= enough(items[cut.at]) }
+      if piece is :cut(cut) { cut.size <= ample_size_of(items[cut.at]) }
     })
       or every piece in result {
-        if piece is :cut(cut) { cut.size >= enough(items[cut.at]) }
+        if piece is :cut(cut) { cut.size >= ample_size_of(items[cut.at]) }
       }
   }
 
@@ -122,16 +123,21 @@ pub fn trim(items: [Item], budget: Int, marker_size: fn(Size) -> Size) -> List<P
 
   // It asks for no more than the required items, their companions and the markers around them take,
   // with each item at its least size.
-  spec markers = range_list(0, items.size + 1).map(count => {
+  spec marker_sizes = range_list(0, items.size + 1).map(count => {
     if 0 < count <= items.size { marker_size(count) } else { 0 }
   })
 
-  claim if fails Shortfall(short) { short.needed <= required_size(items, markers) }
+  claim if fails Shortfall(short) { short.needed <= required_size(items, marker_sizes) }
 
   // No item with a priority is omitted if its companions are in, and it would fit in the room
   // that's unused or that cut items took past their ample sizes.
   claim if succeeds {
-    omits_none_that_fit(result, items, markers, spare_room(result, items, markers, budget))
+    omits_none_that_fit(
+      result,
+      items,
+      marker_sizes,
+      spare_room(result, items, marker_sizes, budget),
+    )
   }
 
   claim if succeeds and items.sum(item => item.size) <= budget {
@@ -147,16 +153,8 @@ pub fn trim(items: [Item], budget: Int, marker_size: fn(Size) -> Size) -> List<P
     return if items.is_empty() { [] } else { [:kept(Span { start: 0, end: items.size })] }
   }
 
-  var marker_sizes: List<Size> = [0]
-  for count in 1..items.size + 1 {
-    invariant marker_sizes.size == count and marker_sizes[0] == 0
-    invariant every earlier in 1..count { marker_sizes[earlier] == marker_size(earlier) }
-
-    marker_sizes.push(marker_size(count))
-  }
-
-  prove marker_sizes == markers
-  var plan = Plan(items, marker_sizes)
+  var plan = Plan(items, ask_marker_sizes(items.size, marker_size))
+  prove plan.selection.marker_sizes == marker_sizes
   plan.keep_required()
   if plan.selection.total > budget {
     // The whole list has no markers, so it can be the smaller of the two.
@@ -165,18 +163,18 @@ pub fn trim(items: [Item], budget: Int, marker_size: fn(Size) -> Size) -> List<P
   }
 
   prove every at, item in items {
-    if plan.selection.is_cut(at) { plan.selection.allowed[at] <= enough(item) }
+    if plan.selection.is_cut(at) { plan.selection.allowed[at] <= ample_size_of(item) }
   }
 
   plan.spend(budget)
   pieces = plan.selection.pieces()
-  spec all_have_enough = every at, item in items { plan.selection.allowed[at] >= enough(item) }
+  spec all_are_ample = every at, item in items { plan.selection.allowed[at] >= ample_size_of(item) }
   prove every piece in pieces {
     if piece is :cut(cut) {
-      if all_have_enough {
-        cut.size >= enough(items[cut.at])
+      if all_are_ample {
+        cut.size >= ample_size_of(items[cut.at])
       } else {
-        cut.size <= enough(items[cut.at])
+        cut.size <= ample_size_of(items[cut.at])
       }
     }
   }
@@ -199,10 +197,27 @@ pub fn trim(items: [Item], budget: Int, marker_size: fn(Size) -> Size) -> List<P
     pieces,
     items,
     plan.selection.history,
-    markers,
-    spare_room(pieces, items, markers, budget),
+    marker_sizes,
+    spare_room(pieces, items, marker_sizes, budget),
   )
   pieces
+}
+
+// Returns a marker's size for each count up to `longest`. A gap of none has no marker.
+fn ask_marker_sizes(longest: Size, marker_size: fn(Size) -> Size) -> List<Size> {
+  proved require longest < 1 << 56
+  claim result.size == longest + 1 and result[0] == 0
+  claim every count in 1..=longest { result[count] == marker_size(count) }
+
+  var marker_sizes: List<Size> = [0]
+  for count in 1..longest + 1 {
+    invariant marker_sizes.size == count and marker_sizes[0] == 0
+    invariant every earlier in 1..count { marker_sizes[earlier] == marker_size(earlier) }
+
+    marker_sizes.push(marker_size(count))
+  }
+
+  marker_sizes
 }
 
 fn check_companions(items: [Item]) fails NoSuchCompanion {
@@ -240,11 +255,9 @@ pub spec fn shows(pieces: [Piece], at: Int) -> Bool {
   }
 }
 
-// An item's ample size as it counts, or its full size if that has no effect.
-pub spec fn enough(item: Item) -> Size {
-  if item.ample_size == 0 or item.least_size == 0 { return item.size }
-  min(max(item.ample_size, item.least_size), item.size)
-}
+// An item's ample size as it counts, or its full size if that has no effect. This is the name that
+// callers' claims know it by.
+pub spec fn enough(item: Item) -> Size { ample_size_of(item) }
 
 pub spec fn companions_exist(items: [Item]) -> Bool {
   every item in items {

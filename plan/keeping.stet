@@ -82,7 +82,9 @@ fn Plan.is_worth_trying(edit self, at: Size, reason: Reason, budget: Int) -> Boo
 fn Plan.keep_and_fill(edit self, at: Size, sizing: Sizing) {
   require at < @items.size
   claim @extends(old self) and @selection.history.has(at)
-  claim if (old self).only_lacks(at) { @selection.total <= (old self).total_with(at, sizing) }
+  claim if (old self).lacks_only_itself(at) {
+    @selection.total <= (old self).total_with(at, sizing)
+  }
 
   kept_count = @selection.history.size
   _ = @keep_group([at], sizing, limit: none)
@@ -145,11 +147,11 @@ fn Plan.keep_group(edit self, wanted: [Int], sizing: Sizing, limit: Limit?) -> G
     old @selection.history.has(at) or @selection.allowed[at] == sizing.size_of(@items[at])
   }
 
-  claim if result.is_complete and wanted.size == 1 and (old self).only_lacks(wanted[0]) {
+  claim if result.is_complete and wanted.size == 1 and (old self).lacks_only_itself(wanted[0]) {
     @selection.total == (old self).total_with(wanted[0], sizing)
   }
 
-  spec is_alone = wanted.size == 1 and @only_lacks(wanted[0])
+  spec is_alone = wanted.size == 1 and @lacks_only_itself(wanted[0])
   group = @finder.group(@items, @selection, wanted, limit)
   if not group.is_complete { return group }
 

@@ -15,7 +15,7 @@ pub spec fn stays_ample(items: [Item], selection: Selection, earlier: Selection)
   selection.sizes.size == items.size
     and earlier.sizes.size == items.size
     and every at, item in items {
-      selection.allowed[at] == earlier.allowed[at] or selection.allowed[at] <= enough(item)
+      selection.allowed[at] == earlier.allowed[at] or selection.allowed[at] <= ample_size_of(item)
     }
 }
 
@@ -43,7 +43,7 @@ spec fn is_fresh(share: Share, selection: Selection) -> Bool {
 }
 
 spec fn stops_at_ample(share: Share, items: [Item]) -> Bool {
-  share.at < items.size and share.most <= enough(items[share.at])
+  share.at < items.size and share.most <= ample_size_of(items[share.at])
 }
 
 spec fn are_in_order(shares: [Share]) -> Bool {

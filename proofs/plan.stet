@@ -2,7 +2,9 @@
 
 part of plan
 
-spec fn Plan.only_lacks(self, at: Int) -> Bool { lacks_only_itself(@items, @selection.history, at) }
+spec fn Plan.lacks_only_itself(self, at: Int) -> Bool {
+  lacks_only_itself(@items, @selection.history, at)
+}
 
 // What the total would be with just one more item.
 spec fn Plan.total_with(self, at: Int, sizing: Sizing) -> Int {

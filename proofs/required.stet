@@ -2,18 +2,15 @@
 
 import ../companions { is_named_earlier }
 import ../plan { has_companions }
-import ../selection { size_of }
+import ../selection { result_size }
+import ./sizes { least_size_of }
 import ../trim { Item }
 
 // The size of the result that keeps just the required items, their companions, and theirs, at their
 // least sizes. No chain of companions has to be longer than the list. `marker_sizes` is indexed by
 // a gap's count.
 pub spec fn required_size(items: [Item], marker_sizes: [Size]) -> Int {
-  size_of(staying(items), items.map(item => smallest(item)), marker_sizes)
-}
-
-pub spec fn smallest(item: Item) -> Size {
-  if item.least_size == 0 { item.size } else { min(item.least_size, item.size) }
+  result_size(staying(items), items.map(item => least_size_of(item)), marker_sizes)
 }
 
 pub spec fn staying(items: [Item]) -> [Bool] {

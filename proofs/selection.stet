@@ -11,7 +11,7 @@ pub spec fn piece_size(piece: Piece, sizes: [Size], marker_sizes: [Size]) -> Int
 }
 
 // The size of a result that keeps these items, with a marker in each gap.
-pub spec fn size_of(is_kept: [Bool], sizes: [Size], marker_sizes: [Size]) -> Int {
+pub spec fn result_size(is_kept: [Bool], sizes: [Size], marker_sizes: [Size]) -> Int {
   cost_before(is_kept + [true], sizes, marker_sizes, is_kept.size + 1)
 }
 
@@ -100,11 +100,11 @@ pub proof fn total_follows_from_history(a: Selection, b: Selection) {
 }
 
 // The sizes of omitted items make no difference to the total.
-pub proof fn total_is_size_of(selection: Selection, is_kept: [Bool], sizes: [Size]) {
+pub proof fn total_is_result_size(selection: Selection, is_kept: [Bool], sizes: [Size]) {
   require is_kept.size == selection.sizes.size and sizes.size == is_kept.size
   require every at in 0..is_kept.size { is_kept[at] == selection.history.has(at) }
   require every at in selection.history { sizes[at] == selection.allowed[at] }
-  claim selection.total == size_of(is_kept, sizes, selection.marker_sizes)
+  claim selection.total == result_size(is_kept, sizes, selection.marker_sizes)
 
   prove selection.gap_ends.has == is_kept + [true]
 }
