@@ -6,8 +6,12 @@ pub module
 must not panic
 must terminate
 
+part proofs/trim
+
 import ./plan { Plan }
-import ./proofs/leftover { full_in_pieces, omits_none_that_fit, pieces_past_ample, spare_room }
+import ./proofs/leftover {
+  full_in_pieces, omits_none_that_fit, past_ample, pieces_past_ample, spare_room,
+}
 import ./proofs/required { required_size }
 import ./proofs/sizes { ample_size_of }
 import ./selection { piece_size }
@@ -154,7 +158,6 @@ pub fn trim(items: [Item], budget: Int, marker_size: fn(Size) -> Size) -> List<P
   }
 
   var plan = Plan(items, ask_marker_sizes(items.size, marker_size))
-  prove plan.selection.marker_sizes == marker_sizes
   plan.keep_required()
   if plan.selection.total > budget {
     // The whole list has no markers, so it can be the smaller of the two.
@@ -162,44 +165,9 @@ pub fn trim(items: [Item], budget: Int, marker_size: fn(Size) -> Size) -> List<P
     fail Shortfall { needed, missing: needed - budget }
   }
 
-  prove every at, item in items {
-    if plan.selection.is_cut(at) { plan.selection.allowed[at] <= ample_size_of(item) }
-  }
-
   plan.spend(budget)
   pieces = plan.selection.pieces()
-  spec all_are_ample = every at, item in items { plan.selection.allowed[at] >= ample_size_of(item) }
-  prove every piece in pieces {
-    if piece is :cut(cut) {
-      if all_are_ample {
-        cut.size >= ample_size_of(items[cut.at])
-      } else {
-        cut.size <= ample_size_of(items[cut.at])
-      }
-    }
-  }
-
-  prove every at, item in items {
-    if item.is_required { plan.selection.history.has(at) }
-  }
-
-  prove every at in 0..items.size { shows(pieces, at) == plan.selection.history.has(at) }
-  prove every piece in pieces {
-    piece_size(piece, plan.selection.sizes, plan.selection.marker_sizes) == match piece {
-      :kept(span) => items[span.start..span.end].sum(item => item.size)
-      :cut(cut) => cut.size
-      :omitted(span) => marker_size(span.count())
-    }
-  }
-
-  proof pieces_past_ample(items, plan.selection.allowed, pieces, pieces.size)
-  proof full_in_pieces(
-    pieces,
-    items,
-    plan.selection.history,
-    marker_sizes,
-    spare_room(pieces, items, marker_sizes, budget),
-  )
+  proof pieces_follow_plan(pieces, plan, items, budget, marker_sizes, marker_size)
   pieces
 }
 

@@ -10,6 +10,21 @@ pub spec fn piece_size(piece: Piece, sizes: [Size], marker_sizes: [Size]) -> Int
   }
 }
 
+// All that `Selection.pieces` claims of its result.
+pub spec fn Selection.is_shown_by(self, pieces: [Piece]) -> Bool {
+  covers_in_order(pieces, @sizes.size)
+    and (every at in 0..@sizes.size { shows(pieces, at) == @history.has(at) })
+    and pieces.sum(piece => piece_size(piece, @sizes, @marker_sizes)) == @total
+    and (every piece in pieces {
+      if piece is :cut(cut) {
+        cut.at < @sizes.size and cut.size == @allowed[cut.at] and cut.size < @sizes[cut.at]
+      }
+    })
+    and every piece in pieces {
+      if piece is :omitted(gap) { is_gap(@history, @sizes.size, gap.start, gap.end) }
+    }
+}
+
 // The size of a result that keeps these items, with a marker in each gap.
 pub spec fn result_size(is_kept: [Bool], sizes: [Size], marker_sizes: [Size]) -> Int {
   cost_before(is_kept + [true], sizes, marker_sizes, is_kept.size + 1)
