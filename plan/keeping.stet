@@ -95,14 +95,11 @@ fn Plan.keep_and_fill(edit self, at: Size, sizing: Sizing) {
 fn Plan.fill_short_gaps(edit self, since: Size) {
   claim @extends(old self) and @selection.total <= old @selection.total
 
-  var next = since
-  while next < @selection.history.size {
-    decreases @items.size - next
-
-    at = @selection.history[next]
+  // Filling a gap adds to the history, so this also reaches the gaps beside what that brings.
+  for next in since..@items.size {
+    at = @selection.history.get(next) else break
     if @selection.gap_up_to(at) is some(gap) { @fill_if_no_larger(gap) }
     if @selection.gap_after(at) is some(gap) { @fill_if_no_larger(gap) }
-    next += 1
   }
 }
 
