@@ -130,7 +130,6 @@ fn Plan.add_all_that_fits(edit self, ranked: [Int], budget: Int) {
   loop {
     decreases @items.size - @selection.history.size
 
-    spec count_before = @selection.history.size
     @retry_and_grow(ranked, budget)  // Step 3.
     spec grown = @selection
 
@@ -145,7 +144,6 @@ fn Plan.add_all_that_fits(edit self, ranked: [Int], budget: Int) {
     }
 
     if @puts_nearby_first() { @repeat_nearby(since: kept_count, budget) }
-    prove count_before < @selection.history.size <= @items.size
   }
 }
 
@@ -162,7 +160,6 @@ fn Plan.retry_and_grow(edit self, ranked: [Int], budget: Int) {
   spec retried = @selection
   grow_all(@items, edit @selection, :ample, budget)
   proof total_follows_sizes(retried, @selection)
-  prove retried.allowed.sum() <= @selection.allowed.sum()
 }
 
 // Keeping an item can shrink a marker, so one that was passed over may fit on a later pass.

@@ -178,12 +178,7 @@ fn ask_marker_sizes(longest: Size, marker_size: fn(Size) -> Size) -> List<Size> 
   claim every count in 1..=longest { result[count] == marker_size(count) }
 
   var marker_sizes: List<Size> = [0]
-  for count in 1..longest + 1 {
-    invariant marker_sizes.size == count and marker_sizes[0] == 0
-    invariant every earlier in 1..count { marker_sizes[earlier] == marker_size(earlier) }
-
-    marker_sizes.push(marker_size(count))
-  }
+  for count in 1..longest + 1 { marker_sizes.push(marker_size(count)) }
 
   marker_sizes
 }

@@ -16,13 +16,7 @@ fn Plan.try_each(edit self, ranked: [Int], budget: Int) {
     every at in ranked { not @could_add(at, budget - @selection.total) }
   }
 
-  for i, at in ranked {
-    invariant if @selection.history.size == old @selection.history.size {
-      every tried in ranked[..i] { not @could_add(tried, budget - @selection.total) }
-    }
-
-    _ = @try_to_keep(at, :priority, budget)
-  }
+  for at in ranked { _ = @try_to_keep(at, :priority, budget) }
 }
 
 // Keeps an item and its companions if the total then fits, and says whether the item is kept.

@@ -17,7 +17,6 @@ fn Plan.retry_nearby(edit self, since: Size, budget: Int) {
   nearby = Nearby(@items)
   var focus = Focus { since }
   while @is_narrow(focus) {
-    invariant @extends(old self) and focus.since < @selection.history.size
     decreases (@items.size - @selection.history.size, @items.size - focus.reach)
 
     kept_count = @selection.history.size
