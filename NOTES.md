@@ -13,7 +13,6 @@
 10. The same call always gives the same result.
 
 ## Other rules
-- If a list has a companion that doesn't exist, that's reported whatever the budget is, and the first such companion is the one named, going by the list's order and then by that item's `companions`.
 - A required item or a companion grows when its own priority's turn is over, even if no other item has that priority.
 - Room that an item frees is open to the rest of its priority before any cut item grows into it. Those that were passed over are tried again until none gets in, and nothing grows between those tries.
 - Whether a gap is short goes by its items' full sizes. Short gaps are tried in the order that the items beside them were added, with the gap before an item first. That can decide which is filled when their items have companions.
