@@ -30,7 +30,7 @@ spec fn must_stay(items: [Item], at: Int, links: Int) -> Bool {
 
 // Following the companions of the required items, in any order, finds just those that must stay.
 pub proof fn just_what_must_stay(items: [Item], kept: [Size]) {
-  require kept.size <= items.size and has_companions(items, kept)
+  require kept.size <= items.size <= 1 << 56 and has_companions(items, kept)
   require every at, item in items {
     if item.is_required { kept.has(at) }
   }
@@ -53,7 +53,7 @@ pub proof fn just_what_must_stay(items: [Item], kept: [Size]) {
 }
 
 proof fn none_is_left_out(items: [Item], kept: [Size], at: Int, links: Int) {
-  require has_companions(items, kept)
+  require items.size <= 1 << 56 and has_companions(items, kept)
   require every other, item in items {
     if item.is_required { kept.has(other) }
   }
