@@ -109,7 +109,7 @@ While it chooses:
 
 The proofs assume that `marker_size` returns, and gives the same size for the same count. They also assume the claims of Stet's own libraries, a few of which, such as one about sorting, aren't proved. They don't cover running out of memory, or how long a call takes.
 
-`stet add` says that the package has 7 loops that may not terminate, because it doesn't run the proofs. `stet prove deps` does, and a program that has `must terminate` and `must not panic` can call `trim`.
+`stet add` says that the package has 7 loops that may not terminate, because it doesn't run the proofs. `stet prove deps` does. Even so, Stet rejects a call of `trim` from code that has `must terminate` or `must not panic`. It accepts one under `must only panic explicitly`.
 
 ## What's only tested
 The proofs would allow a result with no context, or with a lower priority in place of a higher one. So [tests/model.tests](tests/model.tests) compares `trim` with a plain version of "How it chooses", on generated lists of up to 200 items. That checks:
