@@ -2,7 +2,9 @@
 
 import ./trim { Item }
 
-// The size that an item comes in at. Its companions come in the same way.
+// The size that an item comes in at. Required items and those with a priority come in at their
+// least sizes, and all others come whole. Companions come in the same way as the item that brings
+// them.
 pub type Sizing = least | whole
 
 pub fn Sizing.size_of(self, item: Item) -> Size {

@@ -1,4 +1,4 @@
-// Keeps one item with its companions, and the short gaps beside them. Every step does that.
+// Keeps one item with its companions, and the short gaps beside them. Steps 1 to 5 all do that.
 
 part of plan
 
